@@ -1,0 +1,29 @@
+// Places on the Earth, and the distances between them.
+
+pub type Latitude = F64 where -90.0 <= it <= 90.0
+pub type Longitude = F64 where -180.0 <= it <= 180.0
+
+// Lengths are whole millimeters, so that adding them up is exact.
+pub type Millimeters = Int where it >= 0
+
+// The mean radius, as the IUGG defines it.
+const earth_radius_mm = 6_371_008_800.0
+
+// A point on the unit sphere. In this form the poles and the 180th meridian need no special cases.
+pub type Position { x: F64, y: F64, z: F64 }
+
+pub fn Position.new(latitude: Latitude, longitude: Longitude) -> Position {
+  north = latitude.to_radians()
+  east = longitude.to_radians()
+  Position { x: north.cos() * east.cos(), y: north.cos() * east.sin(), z: north.sin() }
+}
+
+// Returns the great-circle distance. This is the haversine formula, written with the chord.
+pub fn distance(a: Position, b: Position) -> Millimeters {
+  (dx, dy, dz) = (a.x - b.x, a.y - b.y, a.z - b.z)
+
+  // Rounding can make the chord between opposite points slightly longer than the diameter.
+  half_chord = min((dx * dx + dy * dy + dz * dz).sqrt() / 2.0, 1.0)
+  (2.0 * earth_radius_mm * half_chord.asin()).round().to_int(0)
+    else panic("a distance on the Earth is finite")
+}
