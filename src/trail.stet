@@ -18,9 +18,20 @@ pub data Measure {
 // Where elevations are missing, the climb is counted from the known one before them to the known
 // one after them in the same segment, which is the least that the walker can have climbed.
 pub fn measure(points: [Point]) -> Measure {
+  claim result.distance == walked(points)
+  claim result.climb == known_climb(points)
+  claim result.gaps == gap_count(points)
+  claim result.is_climb_incomplete == lacks_elevation(points)
+
   var total = Measure {}
   var last_known: Elevation? = none
   for at, point in points {
+    invariant total.distance == walked(points[..at])
+    invariant total.climb == known_climb(points[..at])
+    invariant total.gaps == gap_count(points[..at])
+    invariant total.is_climb_incomplete == lacks_elevation(points[..at])
+    invariant last_known == latest_elevation(points[..at])
+
     if at > 0 {
       previous = points[at - 1]
       if previous.segment == point.segment {
@@ -41,4 +52,88 @@ pub fn measure(points: [Point]) -> Measure {
   }
 
   total
+}
+
+// The length of the steps that stay within a segment.
+pub spec fn walked(points: [Point]) -> Int {
+  [.., from, to] = points else return 0
+  walked(points[..points.size - 1])
+    + if from.segment == to.segment { geo.distance(from.position, to.position) } else { 0 }
+}
+
+pub spec fn gap_count(points: [Point]) -> Int {
+  claim result >= 0
+  claim (result == 0) == every i in 1..points.size { points[i - 1].segment == points[i].segment }
+
+  [.., from, to] = points else return 0
+  gap_count(points[..points.size - 1]) + if from.segment == to.segment { 0 } else { 1 }
+}
+
+// Whether a step within a segment has no elevation at one of its ends.
+pub spec fn lacks_elevation(points: [Point]) -> Bool {
+  [.., from, to] = points else return false
+  lacks_elevation(points[..points.size - 1])
+    or (from.segment == to.segment and (from.elevation is none or to.elevation is none))
+}
+
+// The last elevation that's known in the last segment.
+spec fn latest_elevation(points: [Point]) -> Elevation? {
+  last = try points.last()
+  if last.elevation is not none { return last.elevation }
+  [.., from, to] = points else return none
+  if from.segment == to.segment { latest_elevation(points[..points.size - 1]) } else { none }
+}
+
+spec fn rise(from: Elevation?, to: Elevation?) -> Int {
+  if from is some(low) and to is some(high) { max(high - low, 0) } else { 0 }
+}
+
+// The sum of the rises from each known elevation to the next known one in its segment.
+pub spec fn known_climb(points: [Point]) -> Int {
+  [.., from, to] = points else return 0
+  earlier = points[..points.size - 1]
+  known_climb(earlier)
+    + if from.segment == to.segment { rise(latest_elevation(earlier), to.elevation) } else { 0 }
+}
+
+// Two runs of points with a gap between them measure just what they do apart, however far apart
+// and at whatever heights they are.
+pub proof fn a_gap_adds_nothing(before: [Point], after: [Point]) {
+  require before.size > 0, after.size > 0
+  require before[before.size - 1].segment != after[0].segment
+
+  claim walked(before + after) == walked(before) + walked(after)
+  claim known_climb(before + after) == known_climb(before) + known_climb(after)
+  claim gap_count(before + after) == gap_count(before) + 1 + gap_count(after)
+  claim latest_elevation(before + after) == latest_elevation(after)
+
+  if after.size > 1 { a_gap_adds_nothing(before, after[..after.size - 1]) }
+}
+
+// What a walker climbs within the segments, given the true height of every point.
+spec fn true_climb(points: [Point], heights: [Elevation]) -> Int {
+  [.., from, to] = points else return 0
+  [.., low, high] = heights else return 0
+  true_climb(points[..points.size - 1], heights[..heights.size - 1])
+    + if from.segment == to.segment and high > low { high - low } else { 0 }
+}
+
+// Whatever the missing elevations really were, the climb is never more than the true one, and it's
+// the true one unless it's marked incomplete.
+pub proof fn climb_is_never_invented(points: [Point], heights: [Elevation]) {
+  require heights.size == points.size
+  require every i in 0..points.size {
+    points[i].elevation is none or points[i].elevation == heights[i]
+  }
+
+  claim known_climb(points) <= true_climb(points, heights)
+  claim lacks_elevation(points) or known_climb(points) == true_climb(points, heights)
+
+  // The induction needs this: there's room for the rise since the last known elevation.
+  claim known_climb(points) + rise(latest_elevation(points), heights.last())
+    <= true_climb(points, heights)
+
+  if points.size > 1 {
+    climb_is_never_invented(points[..points.size - 1], heights[..heights.size - 1])
+  }
 }
