@@ -1,0 +1,50 @@
+const tolerance = 50_000
+
+fn north(meters: Int) -> Position { Position(F64(meters) / 111_195.080_2, 0.0) }
+
+fn track(meters: [Int]) -> List<Point> {
+  meters.map(each_one => Point { position: north(each_one), elevation: none, segment: 0 })
+}
+
+fn visits_to_origin(meters: [Int]) -> List<Size> { visits(track(meters), north(0), tolerance) }
+
+test "a pass stops at its nearest point, or the first of them if they tie" {
+  expect visits_to_origin([-200, -40, -10, 20, 200]) == [2]
+  expect visits_to_origin([-200, 10, 10, 200]) == [1]
+}
+
+test "the tolerance includes its limit" {
+  expect visits_to_origin([50]) == [0]
+  expect visits_to_origin([51]) == []
+  expect visits_to_origin([]) == []
+}
+
+test "a second visit needs the track to go more than twice the tolerance away" {
+  expect visits_to_origin([45, 55, 40, 100, 48]) == [2]
+  expect visits_to_origin([45, 55, 40, 101, 48]) == [2, 4]
+}
+
+test "pausing the recording at a stop doesn't make two visits" {
+  var points = track([-200, -10, 5, 200])
+  for edit point in points[2..] { point.segment = 1 }
+  expect visits(points, north(0), tolerance) == [2]
+}
+
+test "an out-and-back walk passes its stops in both directions" {
+  matching = match_waypoints(
+    track([0, 500, 1000, 505, 5]),
+    [north(1000), north(9000), north(504), north(0)],
+    tolerance,
+  )
+  expect matching.stops.map(stop => (stop.point, stop.waypoint))
+    == [(0, 3), (1, 2), (2, 0), (3, 2), (4, 3)]
+  expect matching.too_far == [1]
+}
+
+test "waypoints at the same point keep their order" {
+  matching = match_waypoints(track([0, 500]), [north(520), north(480), north(0)], tolerance)
+  expect matching.stops.map(stop => stop.waypoint) == [2, 0, 1]
+}
+
+expect distance_to_track(track([0, 500, 1000]), north(700)) == 200_000
+expect distance_to_track([], north(0)) is none
