@@ -1,0 +1,32 @@
+test "every form of a decimal is read" {
+  expect latitude(each("46.5", "+46.5", " 046.500\n")) == 46.5
+  expect latitude("-.5") == -0.5
+  expect longitude("8.") == 8.0
+  expect elevation("-430.2506") == -430_251
+  expect elevation("0") == 0
+}
+
+test "nothing else is" {
+  text =
+    each("", " ", ".", "-", "NaN", "INF", "1e1", "1E1", "46,5", "4 6", "0x1", "1_0", "46N", "--1")
+  expect latitude(text) fails :not_decimal
+  expect longitude(text) fails :not_decimal
+  expect elevation(text) fails :not_decimal
+}
+
+test "a latitude can reach a pole, but not pass it" {
+  expect latitude("90") == 90.0 and latitude("-90.0") == -90.0
+  expect latitude(each("90.00000000000000000001", "-90.1", "9".repeat(400))) fails :latitude_range
+}
+
+test "a longitude of 180 has to be written as -180" {
+  expect longitude("-180") == -180.0 and longitude("179.99999999999999999999") == 180.0
+  expect longitude(each("180", "-180.00000000000000000001")) fails :longitude_range
+}
+
+test "an elevation is somewhere that a person could be" {
+  expect elevation("-12000") == -12_000_000 and elevation("100000") == 100_000_000
+  expect elevation(
+    each("-32768", "100000.001", "9".repeat(30), "9".repeat(400))
+  ) fails :elevation_range
+}
