@@ -1,0 +1,97 @@
+const header = `<gpx version="1.1" creator="test" xmlns="http://www.topografix.com/GPX/1/1">`
+
+// The body begins on line 2.
+fn document(body: Str) -> Document { parse("{header}\n{body}</gpx>") }
+
+fn error_in(file: Str) -> Text {
+  _ = parse(file) catch e { return "{e.line}:{e.column}: {e.message}" }
+  "no error"
+}
+
+fn error_in_body(body: Str) -> Text { error_in("{header}\n{body}</gpx>") }
+
+fn error_in_waypoint(content: Str) -> Text {
+  error_in_body("<wpt lat='1' lon='2'>\n{content}</wpt>")
+}
+
+test "each segment of each track gets its own number" {
+  points = document("""
+    <trk>
+      <trkseg><trkpt lat="1" lon="2"><ele>3.5</ele></trkpt><trkpt lon="5" lat="4"/></trkseg>
+      <trkseg/>
+      <trkseg><trkpt lat="6" lon="7"><ele>1<!-- -->0</ele></trkpt></trkseg>
+    </trk>
+    <trk><trkseg><trkpt lat="8" lon="9"/></trkseg></trk>
+    """).points
+  expect points.map(p => (p.elevation, p.segment)) == [(3500, 0), (none, 0), (10_000, 2), (none, 3)]
+  expect geo.distance(points[1].position, Position(4.0, 5.0)) == 0
+}
+
+test "waypoints have tidy names, and know where they are in the file" {
+  waypoints = document("""
+    <wpt lat="1" lon="2"><name> Café
+      &amp; <![CDATA[<bar>]]> </name></wpt><wpt lat="1" lon="2"/><wpt lat="1" lon="2"><name> </name></wpt>
+    """).waypoints
+  expect waypoints.map(w => (w.name else "none", w.place_in_file.line, w.place_in_file.column))
+    == [("Café & <bar>", 2, 1), ("none", 3, 40), ("none", 3, 62)]
+}
+
+test "the title is the file's name, or else the first that a track has" {
+  tracks = "<trk/><trk><name>B</name></trk><trk><name>C</name></trk>"
+  expect document("<metadata><name>A</name></metadata>{tracks}").title == "A"
+  expect document("<metadata><author><name>Ann</name></author></metadata>{tracks}").title == "B"
+  expect document("").title is none
+}
+
+test "routes, extensions and elements out of order are reported once each" {
+  read_in = document("""
+    <rte><rtept lat="1" lon="2"/></rte><rte/>
+    <wpt lat="1" lon="2"><link href="a"/><link href="b"/></wpt>
+    <extensions><trk><trkseg><trkpt lat="1" lon="2"/></trkseg></trk></extensions>
+    """)
+  expect read_in.points.is_empty() and read_in.waypoints.size == 1
+  expect read_in.warnings.map(w => "{w.place_in_file.line}: {w.message}")
+    == ["2: routes are ignored", "3: GPX 1.1 puts <wpt> before <rte>", "4: extensions are ignored"]
+}
+
+test "GPX's namespace can have a prefix" {
+  file =
+    "<g:gpx version='1.1' creator='' xmlns:g='{gpx_namespace}'><g:wpt lat='1' lon='2'/></g:gpx>"
+  expect parse(file).waypoints.size == 1
+}
+
+test "only GPX 1.1 is accepted" {
+  expect error_in("<kml/>") == "1:1: this isn't GPX: the root element is <kml>"
+  expect error_in("<gpx/>") == "1:1: <gpx> has no version attribute"
+  expect error_in("<gpx version='1.0'/>") == `1:15: only GPX 1.1 is supported, not "1.0"`
+  expect error_in("<gpx version='1.1'/>")
+    == "1:1: <gpx> has to be in the namespace http://www.topografix.com/GPX/1/1 (xmlns)"
+  expect error_in("<gpx version='1.1' xmlns='{gpx_namespace}'/>")
+    == "1:1: <gpx> has no creator attribute"
+  expect error_in("{header}</gpx>\n{header}</gpx>")
+    == "2:1: only comments can follow the root element"
+}
+
+test "bad coordinates and elevations are located" {
+  expect error_in_body("<wpt lat='91' lon='2'/>")
+    == `2:11: latitude "91" is impossible: it has to be from -90 to 90`
+  expect error_in_body("<trk><trkseg>\n<trkpt lat='1' lon='east'/></trkseg></trk>")
+    == `3:21: longitude "east" isn't a decimal number`
+  expect error_in_body("<wpt lat='1'/>") == "2:1: <wpt> has no lon attribute"
+  expect error_in_waypoint(" <ele/>") == `3:2: elevation "" isn't a decimal number`
+}
+
+test "what the schema doesn't allow is located" {
+  expect error_in_body("<trk><trkpt lat='1' lon='2'/></trk>")
+    == "2:6: <trkpt> isn't allowed in <trk>"
+  expect error_in_body("<wpt lat='1' lon='2' ele='3'/>")
+    == "2:22: <wpt> can't have the attribute ele"
+  expect error_in_waypoint("<ele>1</ele><name/><ele>2</ele>")
+    == "3:20: <wpt> can only have one <ele>"
+  expect error_in_waypoint("  120") == "3:3: <wpt> can't hold text"
+  expect error_in_waypoint("<name>a<b/></name>") == "3:8: <name> can only hold text"
+  expect error_in_waypoint("<ele xmlns='other'>1</ele>")
+    == "3:1: <ele> isn't in GPX's namespace, so it belongs in <extensions>"
+  expect error_in_waypoint("<extensions><a></extensions>")
+    == "3:16: </extensions> doesn't match the <a> on line 3"
+}
