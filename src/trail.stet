@@ -18,10 +18,7 @@ pub data Measure {
 // Where elevations are missing, the climb is counted from the known one before them to the known
 // one after them in the same segment, which is the least that the walker can have climbed.
 pub fn measure(points: [Point]) -> Measure {
-  claim result.distance == walked(points)
-  claim result.climb == known_climb(points)
-  claim result.gaps == gap_count(points)
-  claim result.is_climb_incomplete == lacks_elevation(points)
+  claim describes(result, points)
 
   var total = Measure {}
   var last_known: Elevation? = none
@@ -52,6 +49,13 @@ pub fn measure(points: [Point]) -> Measure {
   }
 
   total
+}
+
+pub spec fn describes(measured: Measure, points: [Point]) -> Bool {
+  measured.distance == walked(points)
+    and measured.climb == known_climb(points)
+    and measured.gaps == gap_count(points)
+    and measured.is_climb_incomplete == lacks_elevation(points)
 }
 
 // The length of the steps that stay within a segment.
@@ -108,6 +112,14 @@ pub proof fn a_gap_adds_nothing(before: [Point], after: [Point]) {
   claim latest_elevation(before + after) == latest_elevation(after)
 
   if after.size > 1 { a_gap_adds_nothing(before, after[..after.size - 1]) }
+}
+
+pub proof fn distance_adds_up(points: [Point], from: Int, via: Int, to: Int) {
+  require 0 <= from <= via <= to < points.size
+
+  claim walked(points[from..=to]) == walked(points[from..=via]) + walked(points[via..=to])
+
+  if via < to { distance_adds_up(points, from, via, to - 1) }
 }
 
 // What a walker climbs within the segments, given the true height of every point.

@@ -1,0 +1,101 @@
+// Works out what goes on the card: the stops, the legs between them, and what's left off.
+import ./geo { Millimeters }
+import ./gpx { Document, Warning, Waypoint }
+import ./stops { Stop }
+import ./trail { Measure, Point }
+
+pub data Visit { name: Text, is_repeat: Bool }
+
+// `legs[i]` leads from `visits[i]` to `visits[i + 1]`.
+pub data Itinerary {
+  title: Text?,
+  visits: List<Visit>,
+  legs: List<Measure>,
+  distance_before: Millimeters,  // of track before the first stop
+  distance_after: Millimeters,   // of track after the last stop
+} where legs.size >= 1 and visits.size == legs.size + 1
+
+pub table NoCard | reason: Str {
+  no_track       | "it has no track points"
+  too_few_stops  | "its track makes fewer than two stops at named waypoints"
+}
+
+// Adds a warning for each waypoint that's left off, even if it then fails with NoCard.
+pub fn plan(document: Document, tolerance: Millimeters, edit warnings: List<Warning>) -> Itinerary {
+  points = document.points
+  if points.is_empty() { fail NoCard.no_track }
+
+  var named = List<(Text, Waypoint)>()
+  for waypoint in document.waypoints {
+    if waypoint.name is some(name) {
+      named.push((name, waypoint))
+    } else {
+      warnings.push(left_off(waypoint, "a waypoint has no name"))
+    }
+  }
+
+  matching =
+    stops.match_waypoints(points, named.map(((_, each_one)) => each_one.position), tolerance)
+  for index in matching.too_far {
+    (name, waypoint) = named[index]
+    away = stops.distance_to_track(points, waypoint.position) else panic("there are points")
+
+    // Rounding up keeps the figure above the tolerance.
+    how_far = "{away.ceil_div(1000).with_commas()} m from the nearest track point"
+    limit = "the tolerance is {(tolerance / 1000).with_commas()} m"
+    warnings.push(left_off(waypoint, "waypoint \"{name}\" is {how_far} ({limit})"))
+  }
+
+  [first, .., last] = matching.stops else fail NoCard.too_few_stops
+  var visits = List<Visit>(), is_visited = List.filled(named.size, false)
+  for stop in matching.stops {
+    visits.push(Visit { name: named[stop.waypoint].0, is_repeat: is_visited[stop.waypoint] })
+    is_visited[stop.waypoint] = true
+  }
+
+  Itinerary {
+    title: document.title,
+    visits,
+    legs: legs_between(matching.stops, points),
+    distance_before: trail.measure(points[..=first.point]).distance,
+    distance_after: trail.measure(points[last.point..]).distance,
+  }
+}
+
+fn left_off(waypoint: Waypoint, reason: Str) -> Warning {
+  Warning { place_in_file: waypoint.place_in_file, message: "{reason}, so it's left off the card" }
+}
+
+fn legs_between(route: [Stop], points: [Point]) -> List<Measure> {
+  proved require route.size >= 2 and stops.in_walking_order(route)
+  proved require every stop in route { stop.point < points.size }
+  claim result.size == route.size - 1
+  claim every i, leg in result {
+    trail.describes(leg, points[route[i].point..=route[i + 1].point])
+  }
+
+  // No stretch of the track between the first stop and the last is lost, or counted twice.
+  claim result.sum(leg => leg.distance)
+    == trail.walked(points[route[0].point..=route[route.size - 1].point])
+
+  var legs = List<Measure>()
+  for i in 1..route.size {
+    invariant route[0].point <= route[i - 1].point
+    invariant legs.sum(leg => leg.distance)
+      == trail.walked(points[route[0].point..=route[i - 1].point])
+
+    proof trail.distance_adds_up(points, route[0].point, route[i - 1].point, route[i].point)
+    legs.push(trail.measure(points[route[i - 1].point..=route[i].point]))
+  }
+
+  legs
+}
+
+pub fn total(legs: [Measure]) -> Measure {
+  Measure {
+    distance: legs.sum(leg => leg.distance),
+    climb: legs.sum(leg => leg.climb),
+    gaps: legs.sum(leg => leg.gaps),
+    is_climb_incomplete: legs.any(leg => leg.is_climb_incomplete),
+  }
+}

@@ -1,0 +1,62 @@
+import scan
+import ./geo { Position }
+
+const step = 111_195  // A thousandth of a degree, in millimeters.
+
+fn north(steps: Int) -> Position { Position(F64(steps) / 1000.0, 0.0) }
+
+// The track rises by a meter with each step north, and each waypoint is on a line of its own.
+fn walk(track: [Int], waypoints: [(Str, Int)]) -> Document {
+  var document = Document {}
+  for steps in track {
+    document.points.push(Point { position: north(steps), elevation: steps * 1000, segment: 0 })
+  }
+
+  for index, (name, steps) in waypoints {
+    document.waypoints.push(Waypoint {
+      name: if name.is_empty() { none } else { name },
+      position: north(steps),
+      place_in_file: scan.Position { line: index + 1, column: 1 },
+    })
+  }
+
+  document
+}
+
+test "legs run from each stop to the next, and the ends of the track are kept apart" {
+  var warnings = List<Warning>()
+  planned = plan(walk([0, 1, 2, 3, 2, 1, 0, -1], [("Top", 3), ("Gate", 1)]), 50_000, edit warnings)
+  expect planned.visits.map(visit => (visit.name, visit.is_repeat))
+    == [("Gate", false), ("Top", false), ("Gate", true)]
+  expect planned.legs
+    == [Measure { distance: 2 * step, climb: 2000 }, Measure { distance: 2 * step }]
+  expect planned.distance_before == step and planned.distance_after == 2 * step
+  expect warnings.is_empty()
+}
+
+test "waypoints that are left off are reported, even if there's then no card" {
+  var warnings = List<Warning>()
+  expect plan(
+    walk([0, 1], [("", 0), ("Gate", 1), ("Pub", 11)]),
+    50_000,
+    edit warnings,
+  ) fails :too_few_stops
+  expect warnings.map(warning => "{warning.place_in_file.line}: {warning.message}") == [
+    "1: a waypoint has no name, so it's left off the card",
+    "3: waypoint \"Pub\" is 1,112 m from the nearest track point (the tolerance is 50 m), "
+      + "so it's left off the card",
+  ]
+}
+
+test "waypoints alone make no card" {
+  var warnings = List<Warning>()
+  expect plan(walk([], [("Gate", 0), ("Top", 1)]), 50_000, edit warnings) fails :no_track
+}
+
+test "the total keeps every leg's marks" {
+  legs = [
+    Measure { distance: 1, climb: 2, gaps: 1, is_climb_incomplete: true },
+    Measure { distance: 10, climb: 20, gaps: 2 },
+  ]
+  expect total(legs) == Measure { distance: 11, climb: 22, gaps: 3, is_climb_incomplete: true }
+}
