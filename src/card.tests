@@ -1,0 +1,81 @@
+import ./itinerary { Visit }
+
+fn one_leg(title: Text?, start: Str) -> Itinerary {
+  Itinerary {
+    title,
+    visits: [Visit { name: start, is_repeat: false }, Visit { name: "Top", is_repeat: false }],
+    legs: [Measure { distance: 1_205_000, climb: 45_499 }],
+    distance_before: 4999,
+    distance_after: 0,
+  }
+}
+
+test "a card with nothing to explain has no notes" {
+  expect render(one_leg(none, "Gate")) == """
+    Trail card
+    ==========
+
+             Distance     Climb
+      1. Gate
+      |       1.21 km      45 m
+      2. Top
+    ---------------------------
+    Total     1.21 km      45 m
+
+    """
+}
+
+test "gaps, incomplete climbs, repeats and the ends of the track are marked" {
+  card = render(Itinerary {
+    title: "富士山",
+    visits: [
+      Visit { name: "Gate", is_repeat: false },
+      Visit { name: "Hut", is_repeat: false },
+      Visit { name: "Top", is_repeat: false },
+      Visit { name: "Gate", is_repeat: true },
+    ],
+    legs: [
+      Measure { distance: 500_000, gaps: 1 },
+      Measure { distance: 12_000_000, climb: 1_310_000, is_climb_incomplete: true },
+      Measure { distance: 40_000, climb: 499, gaps: 2, is_climb_incomplete: true },
+    ],
+    distance_before: 5000,
+    distance_after: 300_000,
+  })
+
+  expect card == """
+    富士山
+    ======
+
+             Distance     Climb
+      1. Gate
+      |       0.50 km       0 m  1 GAP
+      2. Hut
+      |      12.00 km    1310 m  CLIMB INCOMPLETE
+      3. Top
+      |       0.04 km   unknown  2 GAPS, CLIMB INCOMPLETE
+      4. Gate (again)
+    ---------------------------
+    Total    12.54 km    1310 m  3 GAPS, CLIMB INCOMPLETE
+
+    GAP: the recording breaks off. No distance or climb is counted across
+      the break, so the real leg may be longer and climb more.
+    CLIMB INCOMPLETE: some elevations are missing. The figure comes from
+      the known ones alone, so the real climb may be more.
+    Not counted: 0.01 km of track before the first stop.
+    Not counted: 0.30 km of track after the last stop.
+
+    """
+}
+
+test "a row is marked just when its leg has a gap or an incomplete climb" (leg: Measure) {
+  row = figures("", leg)
+  expect row.contains("GAP") == (leg.gaps > 0)
+  expect row.contains("CLIMB INCOMPLETE") == leg.is_climb_incomplete
+  expect not (leg.is_climb_incomplete and row.contains(" 0 m"))
+}
+
+test "a name can't send commands to the terminal, or turn the text around" {
+  card = render(one_leg("a\u{9b}2J", "b\u{202e}c"))
+  expect card.starts_with("a\u{fffd}2J\n") and card.contains("1. b\u{fffd}c\n")
+}
