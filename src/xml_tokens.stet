@@ -52,6 +52,10 @@ pub fn skip_comment_or_instruction(edit input: Scanner) -> Bool {
   if not input.eat("<?") { return false }
 
   target = read_name(edit input, "a name after <?")
+  if target.has(':') {
+    fail input.error_at(start, "the name after <? can't have a colon")
+  }
+
   if target.equals_no_case_ascii("xml") {
     fail input.error_at(start, "<?xml has to be in lower case, and at the very start of the file")
   }

@@ -48,6 +48,7 @@ test "faults in other markup are located" {
   expect tokens("a<!-- b") == "2: this comment is never closed"
   expect tokens("<!-- b --->") == "8: -- isn't allowed inside a comment"
   expect tokens("a<![CDATA[b]]") == "2: this CDATA section is never closed"
+  expect tokens("<?a:b?>") == "1: the name after <? can't have a colon"
   expect tokens("<?go b") == "1: expected ?> to end <?go"
   expect tokens(" <?xml version='1.0'?>")
     == "2: <?xml has to be in lower case, and at the very start of the file"
