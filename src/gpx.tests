@@ -95,3 +95,21 @@ test "what the schema doesn't allow is located" {
   expect error_in_waypoint("<extensions><a></extensions>")
     == "3:16: </extensions> doesn't match the <a> on line 3"
 }
+
+const ridge: [u8] = embed "../examples/ridge.gpx"
+
+test "a file that's cut short anywhere is refused" {
+  for size in 0..ridge.trim_end().size { expect parse(ridge[..size]) fails scan.ParseError { .. } }
+}
+
+test "a damaged byte never crashes the reader, and any error is within the file" (
+  position: u16,
+  byte: u8,
+) {
+  var file = copy ridge
+  file[Int(position) % file.size] = byte
+  _ = parse(file) catch e {
+    expect 1 <= e.line <= file.count(b => b is '\n' | '\r') + 1 and e.column >= 1
+    return
+  }
+}
