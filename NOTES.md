@@ -10,3 +10,16 @@
 3. Stops are in walking order, and each leg covers exactly the track from one stop to the next.
 4. A waypoint that's too far from the track is reported and left off the card. No waypoint vanishes silently.
 5. A malformed file or an impossible coordinate never gives a card or a crash, but an error with its line and column.
+
+## Other rules
+- A waypoint with no name, or a blank one, isn't a stop. It's reported and left off the card.
+- Waypoints that match the same track point keep the file's order, with a leg of 0.00 km between them.
+- A pause in the recording doesn't end a pass, so a hut where one segment ends and the next begins is one stop.
+- An empty segment adds no gap.
+- Track before the first stop or after the last is in no leg and not in the total. A footnote gives its length, from 5 m up.
+- A longitude of exactly 180 is refused, as the GPX schema says. So is a number with an exponent, and an empty `<ele/>`.
+- An elevation below -12,000 m or above 100,000 m is refused as impossible.
+- Each step and each elevation is rounded to a millimeter. The total is added up before it's rounded for the card, so it can differ slightly from the sum of the printed legs.
+- The title is the name in the metadata, or else the first name that a track has, or else "Trail card".
+- In a name, each run of whitespace becomes one space, and control characters are shown as U+FFFD.
+- A warning about routes, extensions or the order of two elements is given once, at the first place.
