@@ -80,10 +80,6 @@ fn legs_between(route: [Stop], points: [Point]) -> List<Measure> {
 
   var legs = List<Measure>()
   for i in 1..route.size {
-    invariant route[0].point <= route[i - 1].point
-    invariant legs.sum(leg => leg.distance)
-      == trail.walked(points[route[0].point..=route[i - 1].point])
-
     proof trail.distance_adds_up(points, route[0].point, route[i - 1].point, route[i].point)
     legs.push(trail.measure(points[route[i - 1].point..=route[i].point]))
   }

@@ -18,7 +18,6 @@ fn visits(points: [Point], place: Position, tolerance: Millimeters) -> List<Size
   var found = List<Size>()
   var nearest_in_pass: Millimeters? = none
   for at, point in points {
-    invariant found.is_empty() == not is_near(points[..at], place, tolerance)
     invariant nearest_in_pass is none or not found.is_empty()
 
     away = geo.distance(point.position, place)

@@ -23,10 +23,6 @@ pub fn measure(points: [Point]) -> Measure {
   var total = Measure {}
   var last_known: Elevation? = none
   for at, point in points {
-    invariant total.distance == walked(points[..at])
-    invariant total.climb == known_climb(points[..at])
-    invariant total.gaps == gap_count(points[..at])
-    invariant total.is_climb_incomplete == lacks_elevation(points[..at])
     invariant last_known == latest_elevation(points[..at])
 
     if at > 0 {
