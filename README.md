@@ -59,4 +59,4 @@ These are proved, for the points and waypoints that were read:
 - Every stop is within the tolerance of its waypoint, and stops are in the track's order. Every named waypoint has a stop if a track point is within the tolerance, and is listed as too far if none is.
 - Each leg measures the track from its stop to the next, and the legs' distances add up to the track from the first stop to the last.
 
-The rest is only tested: reading and validating the file and locating its faults, the distance formula, choosing the nearest point of each pass, and putting the names, totals, marks and warnings into print. The tests include damaged files, a million-point track, and generated walks whose stops and legs are compared with a plain model. The ranges of coordinates and elevations are checked at run time, as they're read.
+The rest is only tested: reading and validating the file and locating its faults, the distance formula, picking out the named waypoints, choosing the nearest point of each pass, and putting the names, totals, marks and warnings into print. The tests include damaged files, a million-point track, and generated walks whose stops and legs are compared with a plain model. The ranges of coordinates and elevations are checked at run time, as they're read.
