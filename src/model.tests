@@ -1,29 +1,83 @@
-// Compares the whole program with a plain model of README.md's rules, on generated walks.
-import server/scenarios { run_command }
+// Compares all that the program prints with a plain model of README.md's and NOTES.md's rules, on
+// generated walks.
+import server/scenarios { CommandResult, run_command }
+import ./geo { Position }
 import ./main
+import ./places { Place, textbook_distance }
 
-// Everything lies on one meridian, at marks that are 44.478 m apart. So a waypoint is within the
-// tolerance of the next mark, and a pass ends three marks away.
-type Mark = Int where 0 <= it <= 9
-type Meters = Int where -3 <= it <= 6
-type Fix { mark: Mark, elevation: Meters? }
+// A walk stays on a small grid, so that it often comes back to a waypoint or ties with itself.
+// The rows are 44.478 m apart, and the columns are from 30 m to 90 m apart.
+type Row = Int where 0 <= it <= 9
+type Column = Int where -1 <= it <= 1
+type Mark { row: Row, column: Column }
+
+// In millionths of a degree: the place of row 0 and column 0, and the step to the next column.
+table Region   | north: Int  | east: Int    | column_step: Int {
+  equator      | -1600       | 0            | 400
+  alps         | 46_500_000  | 8_000_000    | 400
+  antimeridian | -16_800_000 | -180_000_000 | 700
+  north_pole   | 89_996_400  | 30_000_000   | 13_000_000
+}
+
+type Decimeters = Int where -30 <= it <= 60
+type Fix { mark: Mark, elevation: Decimeters? }
 type Segment { fixes: List<Fix>, starts_track: Bool }
+type Label = unique_name | shared_name | blank_name | no_name
+type Sign { mark: Mark, label: Label }
+type ToleranceMeters = Int where 0 <= it <= 250
 
-fn coordinates(mark: Mark) -> Text { "lat='0.{(mark * 4).zero_pad(4)}' lon='0'" }
+type Walk {
+  region: Region,
+  segments: List<Segment>,
+  waypoints: List<Sign>,
+  tolerance: ToleranceMeters?,
+}
 
-fn gpx_file(segments: [Segment], waypoints: [Mark]) -> Text {
+fn Region.place(self, mark: Mark) -> Place {
+  east = @east + mark.column * @column_step
+  Place {
+    north: @north + mark.row * 400,
+    east: if east < -180_000_000 { east + 360_000_000 } else { east },
+  }
+}
+
+fn Region.millimeters(self, a: Mark, b: Mark) -> Int {
+  textbook_distance(@place(a), @place(b)).round().to_int() else panic("it's finite")
+}
+
+fn with_places(units: Int, places: Size) -> Text {
+  (sign, scale) = (if units < 0 { "-" } else { "" }, 10.pow(places))
+  "{sign}{units.abs() / scale}.{(units.abs() % scale).zero_pad(places)}"
+}
+
+fn Walk.coordinates(self, mark: Mark) -> Text {
+  place = @region.place(mark)
+  "lat='{with_places(place.north, 6)}' lon='{with_places(place.east, 6)}'"
+}
+
+fn Walk.name(self, waypoint: Int) -> Text? {
+  match @waypoints[waypoint].label {
+    :unique_name => "W{waypoint}"
+    :shared_name => "Hut"
+    :blank_name | :no_name => none
+  }
+}
+
+// Each waypoint has a line to itself, from line 2 on.
+fn Walk.gpx_file(self) -> Text {
   var file = "<gpx version='1.1' creator='' xmlns='http://www.topografix.com/GPX/1/1'>\n"
-  for index, mark in waypoints {
-    file += "<wpt {coordinates(mark)}><name>W{index}</name></wpt>\n"
+  for index, sign in @waypoints {
+    name = if sign.label is :no_name { "" } else { "<name>{@name(index) else " "}</name>" }
+    file += "<wpt {@coordinates(sign.mark)}>{name}</wpt>\n"
   }
 
   file += "<trk>"
-  for segment in segments {
+  for segment in @segments {
     if segment.starts_track { file += "</trk><trk>" }
     file += "<trkseg>"
     for fix in segment.fixes {
-      ele = if fix.elevation is some(meters) { "<ele>{meters}</ele>" } else { "" }
-      file += "<trkpt {coordinates(fix.mark)}>{ele}</trkpt>"
+      ele = if fix.elevation is some(height) { "<ele>{with_places(height, 1)}</ele>" } else { "" }
+      file += "<trkpt {@coordinates(fix.mark)}>{ele}</trkpt>"
     }
 
     file += "</trkseg>"
@@ -32,22 +86,29 @@ fn gpx_file(segments: [Segment], waypoints: [Mark]) -> Text {
   file + "</trk></gpx>"
 }
 
-// Whether the point is near the waypoint, and the first of the nearest in its pass.
-fn is_stop(marks: [Mark], at: Int, waypoint: Mark) -> Bool {
-  away = marks.map(mark => (mark - waypoint).abs())
-  var first = at, last = at
-  while first > 0 and away[first - 1] <= 2 { first -= 1 }
-  while last + 1 < away.size and away[last + 1] <= 2 { last += 1 }
+// How far each point of the track is from the waypoint.
+fn Walk.distances_from(self, waypoint: Int) -> List<Int> {
+  place = @waypoints[waypoint].mark
+  @segments.flat_map(segment => segment.fixes.map(fix => @region.millimeters(fix.mark, place)))
+}
 
-  away[at] <= 1
+// Whether the point is near the waypoint, and the first of the nearest in its pass.
+fn is_stop(away: [Int], at: Int, tolerance: Int) -> Bool {
+  var first = at, last = at
+  while first > 0 and away[first - 1] <= 2 * tolerance { first -= 1 }
+  while last + 1 < away.size and away[last + 1] <= 2 * tolerance { last += 1 }
+
+  away[at] <= tolerance
     and away[first..at].all(other => other > away[at])
     and away[at..=last].all(other => other >= away[at])
 }
 
-// The figures for the points `from..=to`, counted through the whole file, with single spaces.
-fn leg_row(segments: [Segment], from: Int, to: Int) -> Text {
-  var marks_walked = 0, climb = 0, pieces = 0, is_incomplete = false, at = 0
-  for segment in segments {
+type Figures { millimeters: Int = 0, decimeters: Int = 0, gaps: Int = -1, is_short: Bool = false }
+
+// The figures for the points `from..=to`, counted through the whole file.
+fn Walk.figures(self, from: Int, to: Int) -> Figures {
+  var sum = Figures {}, at = 0
+  for segment in @segments {
     var piece = List<Fix>()
     for fix in segment.fixes {
       if from <= at <= to { piece.push(fix) }
@@ -55,50 +116,130 @@ fn leg_row(segments: [Segment], from: Int, to: Int) -> Text {
     }
 
     if piece.is_empty() { continue }
-    pieces += 1
+    sum.gaps += 1
     known = piece.filter_map(fix => fix.elevation)
-    for i in 1..piece.size { marks_walked += (piece[i].mark - piece[i - 1].mark).abs() }
-    for i in 1..known.size { climb += max(known[i] - known[i - 1], 0) }
-    if piece.size > 1 and known.size < piece.size { is_incomplete = true }
+    for i in 1..piece.size {
+      sum.millimeters += @region.millimeters(piece[i - 1].mark, piece[i].mark)
+    }
+
+    for i in 1..known.size { sum.decimeters += max(known[i] - known[i - 1], 0) }
+    if piece.size > 1 and known.size < piece.size { sum.is_short = true }
   }
 
-  hundredths = (marks_walked * 44_478 + 5000) / 10_000
-  var row = "| {hundredths / 100}.{(hundredths % 100).zero_pad(2)} km "
-  row += if is_incomplete and climb == 0 { "unknown" } else { "{climb} m" }
-  if pieces == 2 { row += " 1 GAP" }
-  if pieces > 2 { row += " {pieces - 1} GAPS" }
-  if is_incomplete {
-    row += if pieces > 1 { ", CLIMB INCOMPLETE" } else { " CLIMB INCOMPLETE" }
-  }
-
-  row
+  sum
 }
 
-test "the card matches the model" (segments: List<Segment>, waypoints: List<Mark>) with scenarios {
-  marks = segments.flat_map(segment => segment.fixes.map(fix => fix.mark))
-  var rows = List<Text>(), visited = List<Int>(), previous = 0
-  for at in 0..marks.size {
-    for index, waypoint in waypoints {
-      if not is_stop(marks, at, waypoint) { continue }
-      if not visited.is_empty() { rows.push(leg_row(segments, previous, at)) }
-      rows.push("{visited.size + 1}. W{index}{if visited.has(index) { " (again)" } else { "" }}")
-      visited.push(index)
-      previous = at
+fn Figures.kilometers(self) -> Text { "{with_places((@millimeters + 5000) / 10_000, 2)} km" }
+
+fn Figures.row(self, label: Str) -> Text {
+  meters = (@decimeters + 5) / 10
+  climb = if @is_short and meters == 0 { "unknown" } else { "{meters} m" }
+  var row = label + @kilometers().pad_start(12) + climb.pad_start(10)
+  if @gaps == 1 { row += "  1 GAP" }
+  if @gaps > 1 { row += "  {@gaps} GAPS" }
+  if @is_short {
+    row += if @gaps > 0 { ", CLIMB INCOMPLETE" } else { "  CLIMB INCOMPLETE" }
+  }
+
+  row + "\n"
+}
+
+// Each stop is a point and a waypoint.
+fn Walk.card(self, route: [(Int, Int)], point_count: Int) -> Text {
+  var card = "Trail card\n==========\n\n         Distance     Climb\n", climbed = 0
+  for i, (at, waypoint) in route {
+    if i > 0 {
+      leg = @figures(route[i - 1].0, at)
+      card += leg.row("  |  ")
+      climbed += leg.decimeters
+    }
+
+    again = if route[..i].any(earlier => earlier.1 == waypoint) { " (again)" } else { "" }
+    card += "{"{i + 1}".pad_start(3)}. {@name(waypoint) else panic("it's a stop")}{again}\n"
+  }
+
+  // Only the climb is added up from the legs, since a rise isn't counted over a stop that has no
+  // elevation.
+  (first, last) = (route[0].0, route[route.size - 1].0)
+  total = Figures { ..@figures(first, last), decimeters: climbed }
+  card += "---------------------------\n" + total.row("Total")
+
+  var notes = ""
+  if total.gaps > 0 {
+    notes += "GAP: the recording breaks off. No distance or climb is counted across\n"
+    notes += "  the break, so the real leg may be longer and climb more.\n"
+  }
+
+  if total.is_short {
+    notes += "CLIMB INCOMPLETE: some elevations are missing. The figure comes from\n"
+    notes += "  the known ones alone, so the real climb may be more.\n"
+  }
+
+  (before, after) = (@figures(0, first), @figures(last, point_count - 1))
+  if before.millimeters >= 5000 {
+    notes += "Not counted: {before.kilometers()} of track before the first stop.\n"
+  }
+
+  if after.millimeters >= 5000 {
+    notes += "Not counted: {after.kilometers()} of track after the last stop.\n"
+  }
+
+  if notes == "" { card } else { card + "\n" + notes }
+}
+
+fn Walk.expected(self) -> CommandResult {
+  no_card = "<stdin>: the file is valid, but there's no card, because"
+  point_count = @segments.sum(segment => segment.fixes.size)
+  if point_count == 0 {
+    return CommandResult { exit_code: 3, stderr: "{no_card} it has no track points\n" }
+  }
+
+  tolerance = @tolerance else 50
+  var route = List<(Int, Int)>(), stderr = ""
+  for waypoint in 0..@waypoints.size {
+    warning = "<stdin>:{waypoint + 2}:1: warning:"
+    name = @name(waypoint) else {
+      stderr += "{warning} a waypoint has no name, so it's left off the card\n"
+      continue
+    }
+
+    away = @distances_from(waypoint)
+    for at in 0..point_count {
+      if is_stop(away, at, tolerance * 1000) { route.push((at, waypoint)) }
+    }
+
+    if away.min() is some(least) and least > tolerance * 1000 {
+      stderr += "{warning} waypoint \"{name}\" is {(least + 999) / 1000} m from the nearest track "
+      stderr += "point (the tolerance is {tolerance} m), so it's left off the card\n"
     }
   }
 
-  scenarios.run(main.main, autostart: false, () => {
-    run = run_command("-", input: gpx_file(segments, waypoints))
-    for index in 0..waypoints.size {
-      expect run.stderr.contains("\"W{index}\"") == (marks.size > 0 and not visited.has(index))
-    }
+  if route.size < 2 {
+    stderr += "{no_card} its track makes fewer than two stops at named waypoints\n"
+    return CommandResult { exit_code: 3, stderr }
+  }
 
-    if visited.size < 2 {
-      expect run.exit_code == 3 and run.stdout == ""
-    } else {
-      (above_total, _) = run.stdout.cut_text("\n---")
-      expect run.exit_code == 0
-      expect above_total.lines()[4..].map(line => line.words().list().join(" ")) == rows
-    }
+  CommandResult { stdout: @card(route.sorted(), point_count), stderr }
+}
+
+test "the card, the warnings and the exit code match the model" (walk: Walk) with scenarios {
+  arguments = if walk.tolerance is some(meters) { "- --tolerance {meters}" } else { "-" }
+  scenarios.run(main.main, autostart: false, () => {
+    expect run_command(arguments, input: walk.gpx_file()) == walk.expected()
   })
+}
+
+// If the two formulas rounded any distance differently, the test above would fail only now and
+// then.
+test "on the grid, the model's distances are the program's to the millimeter" {
+  region = each(Region.all)
+  marks = List.filled_by(30, i => Mark { row: i / 3, column: i % 3 - 1 })
+  positions = marks
+    .map(mark => region.place(mark))
+    .map(place => Position(F64(place.north) / 1e6, F64(place.east) / 1e6))
+  for i, a in marks {
+    for j, b in marks {
+      expect geo.distance(positions[i], positions[j]) == region.millimeters(a, b)
+    }
+  }
 }
