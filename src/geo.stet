@@ -9,8 +9,10 @@ pub type Millimeters = Int where it >= 0
 // The mean radius, as the IUGG defines it.
 const earth_radius_mm = 6_371_008_800.0
 
+type Component = F64 where -1.0 <= it <= 1.0
+
 // A point on the unit sphere. In this form the poles and the 180th meridian need no special cases.
-pub type Position { x: F64, y: F64, z: F64 }
+pub type Position { x: Component, y: Component, z: Component }
 
 pub fn Position.new(latitude: Latitude, longitude: Longitude) -> Position {
   north = latitude.to_radians()

@@ -24,3 +24,13 @@ test "opposite places are half the circumference apart" (place: Place) {
   opposite = Place { north: -place.north, east }
   expect (distance(position(place), position(opposite)) - 20_015_114_442).abs() <= 500
 }
+
+test "any two coordinates have one distance, whichever comes first" (
+  north: (Latitude, Latitude),
+  east: (Longitude, Longitude),
+) {
+  (a, b) = (Position(north.0, east.0), Position(north.1, east.1))
+  expect distance(a, a) == 0
+  expect distance(a, b) == distance(b, a)
+  expect distance(a, b) <= 20_015_114_442
+}
