@@ -25,31 +25,15 @@ pub fn plan(document: Document, tolerance: Millimeters, edit warnings: List<Warn
   points = document.points
   if points.is_empty() { fail NoCard.no_track }
 
-  var named = List<(Text, Waypoint)>()
-  for waypoint in document.waypoints {
-    if waypoint.name is some(name) {
-      named.push((name, waypoint))
-    } else {
-      warnings.push(left_off(waypoint, "a waypoint has no name"))
-    }
-  }
-
-  matching =
-    stops.match_waypoints(points, named.map(((_, each_one)) => each_one.position), tolerance)
-  for index in matching.too_far {
-    (name, waypoint) = named[index]
-    away = stops.distance_to_track(points, waypoint.position) else panic("there are points")
-
-    // Rounding up keeps the figure above the tolerance.
-    how_far = "{away.ceil_div(1000).with_commas()} m from the nearest track point"
-    limit = "the tolerance is {(tolerance / 1000).with_commas()} m"
-    warnings.push(left_off(waypoint, "waypoint \"{name}\" is {how_far} ({limit})"))
-  }
+  waypoints = document.waypoints
+  matching = stops.match_waypoints(points, waypoints, tolerance)
+  for index in matching.left_off { warnings.push(left_off(waypoints[index], points, tolerance)) }
 
   [first, .., last] = matching.stops else fail NoCard.too_few_stops
-  var visits = List<Visit>(), is_visited = List.filled(named.size, false)
+  var visits = List<Visit>(), is_visited = List.filled(waypoints.size, false)
   for stop in matching.stops {
-    visits.push(Visit { name: named[stop.waypoint].0, is_repeat: is_visited[stop.waypoint] })
+    name = waypoints[stop.waypoint].name else panic("only named waypoints are stops")
+    visits.push(Visit { name, is_repeat: is_visited[stop.waypoint] })
     is_visited[stop.waypoint] = true
   }
 
@@ -62,8 +46,18 @@ pub fn plan(document: Document, tolerance: Millimeters, edit warnings: List<Warn
   }
 }
 
-fn left_off(waypoint: Waypoint, reason: Str) -> Warning {
+fn left_off(waypoint: Waypoint, points: [Point], tolerance: Millimeters) -> Warning {
+  reason = why_left_off(waypoint, points, tolerance)
   Warning { place_in_file: waypoint.place_in_file, message: "{reason}, so it's left off the card" }
+}
+
+fn why_left_off(waypoint: Waypoint, points: [Point], tolerance: Millimeters) -> Text {
+  name = waypoint.name else return "a waypoint has no name"
+  away = stops.distance_to_track(points, waypoint.position) else panic("there are points")
+
+  // Rounding up keeps the figure above the tolerance.
+  how_far = "{away.ceil_div(1000).with_commas()} m from the nearest track point"
+  "waypoint \"{name}\" is {how_far} (the tolerance is {(tolerance / 1000).with_commas()} m)"
 }
 
 fn legs_between(route: [Stop], points: [Point]) -> List<Measure> {

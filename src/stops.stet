@@ -1,5 +1,6 @@
 // Matches waypoints to track points, and puts them in walking order.
 import ./geo { Millimeters, Position }
+import ./gpx { Waypoint }
 import ./trail { Point }
 
 // One visit to a waypoint. Both fields are indexes.
@@ -125,53 +126,106 @@ pub spec fn is_near(points: [Point], place: Position, tolerance: Int) -> Bool {
   any point in points { geo.distance(point.position, place) <= tolerance }
 }
 
+// Stops at the same point are in the order of their waypoints, so no stop can be listed twice.
 pub spec fn in_walking_order(stops: [Stop]) -> Bool {
-  every i in 1..stops.size { stops[i - 1].point <= stops[i].point }
+  every j in 0..stops.size {
+    every i in 0..j {
+      stops[i].point < stops[j].point
+        or (stops[i].point == stops[j].point and stops[i].waypoint < stops[j].waypoint)
+    }
+  }
+}
+
+pub spec fn stops_at(points: [Point], waypoint: Waypoint, tolerance: Int, at: Int) -> Bool {
+  waypoint.name is not none and is_stop(points, waypoint.position, tolerance, at)
+}
+
+// Whether the list has every stop of the walk, in order, and nothing else.
+pub spec fn is_route(
+  stops: [Stop],
+  points: [Point],
+  waypoints: [Waypoint],
+  tolerance: Int,
+) -> Bool {
+  in_walking_order(stops)
+    and (every stop in stops {
+      stop.waypoint < waypoints.size
+        and stops_at(points, waypoints[stop.waypoint], tolerance, stop.point)
+    })
+    and every index, waypoint in waypoints {
+      every at in 0..points.size {
+        if stops_at(points, waypoint, tolerance, at) {
+          any stop in stops { stop.point == at and stop.waypoint == index }
+        }
+      }
+    }
+}
+
+pub spec fn is_left_off(points: [Point], waypoint: Waypoint, tolerance: Int) -> Bool {
+  waypoint.name is none or not is_near(points, waypoint.position, tolerance)
 }
 
 pub data Matching {
   stops: List<Stop>,
-  too_far: List<Size>,  // The indexes of the waypoints that have no stop.
+  left_off: List<Size>,  // The indexes of the waypoints that have no stop.
 }
 
-// Stops at the same point stay in the order of their waypoints.
-pub fn match_waypoints(points: [Point], waypoints: [Position], tolerance: Millimeters) -> Matching {
-  claim in_walking_order(result.stops)
-  claim every stop in result.stops {
-    stop.point < points.size
-      and stop.waypoint < waypoints.size
-      and geo.distance(points[stop.point].position, waypoints[stop.waypoint]) <= tolerance
-  }
-
-  claim every waypoint, place in waypoints {
-    if is_near(points, place, tolerance) {
-      any stop in result.stops { stop.waypoint == waypoint }
+pub fn match_waypoints(points: [Point], waypoints: [Waypoint], tolerance: Millimeters) -> Matching {
+  claim is_route(result.stops, points, waypoints, tolerance)
+  claim every index, waypoint in waypoints {
+    if is_left_off(points, waypoint, tolerance) {
+      result.left_off.has(index)
     } else {
-      result.too_far.has(waypoint)
+      any stop in result.stops { stop.waypoint == index }
     }
   }
 
-  claim every waypoint in result.too_far {
-    waypoint < waypoints.size and not is_near(points, waypoints[waypoint], tolerance)
+  claim every index in result.left_off {
+    index < waypoints.size and is_left_off(points, waypoints[index], tolerance)
   }
 
-  var stops = List<Stop>(), too_far = List<Size>()
-  for waypoint, place in waypoints {
-    invariant every done in 0..waypoint {
-      if is_near(points, waypoints[done], tolerance) {
-        any stop in stops { stop.waypoint == done }
+  var stops = List<Stop>(), left_off = List<Size>()
+  for index, waypoint in waypoints {
+    invariant every done in 0..index {
+      if is_left_off(points, waypoints[done], tolerance) {
+        left_off.has(done)
       } else {
-        too_far.has(done)
+        any stop in stops { stop.waypoint == done }
       }
     }
 
-    found = visits(points, place, tolerance)
-    if found.is_empty() { too_far.push(waypoint) }
-    stops.append(found.map(point => Stop { point, waypoint }))
+    invariant every done in left_off {
+      done < index and is_left_off(points, waypoints[done], tolerance)
+    }
+
+    invariant every stop in stops {
+      stop.waypoint < index and stops_at(points, waypoints[stop.waypoint], tolerance, stop.point)
+    }
+
+    invariant every done in 0..index {
+      every at in 0..points.size {
+        if stops_at(points, waypoints[done], tolerance, at) {
+          any stop in stops { stop.point == at and stop.waypoint == done }
+        }
+      }
+    }
+
+    invariant every j in 0..stops.size {
+      every i in 0..j { stops[i] != stops[j] }
+    }
+
+    found = if waypoint.name is none {
+      List<Size>()
+    } else {
+      visits(points, waypoint.position, tolerance)
+    }
+
+    if found.is_empty() { left_off.push(index) }
+    stops.append(found.map(point => Stop { point, waypoint: index }))
   }
 
-  stops.sort_by(stop => stop.point)
-  Matching { stops, too_far }
+  stops.sort_by(stop => (stop.point, stop.waypoint))
+  Matching { stops, left_off }
 }
 
 // Returns none if there are no points.

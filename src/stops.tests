@@ -1,9 +1,16 @@
+import scan
+
 const tolerance = 50_000
 
 fn north(meters: Int) -> Position { Position(F64(meters) / 111_195.080_2, 0.0) }
 
 fn track(meters: [Int]) -> List<Point> {
   meters.map(each_one => Point { position: north(each_one), elevation: none, segment: 0 })
+}
+
+fn named(meters: [Int]) -> List<Waypoint> {
+  place_in_file = scan.Position { line: 1, column: 1 }
+  meters.map(each_one => Waypoint { name: "W", position: north(each_one), place_in_file })
 }
 
 fn visits_to_origin(meters: [Int]) -> List<Size> { visits(track(meters), north(0), tolerance) }
@@ -31,19 +38,22 @@ test "pausing the recording at a stop doesn't make two visits" {
 }
 
 test "an out-and-back walk passes its stops in both directions" {
-  matching = match_waypoints(
-    track([0, 500, 1000, 505, 5]),
-    [north(1000), north(9000), north(504), north(0)],
-    tolerance,
-  )
+  matching = match_waypoints(track([0, 500, 1000, 505, 5]), named([1000, 9000, 504, 0]), tolerance)
   expect matching.stops.map(stop => (stop.point, stop.waypoint))
     == [(0, 3), (1, 2), (2, 0), (3, 2), (4, 3)]
-  expect matching.too_far == [1]
+  expect matching.left_off == [1]
 }
 
 test "waypoints at the same point keep their order" {
-  matching = match_waypoints(track([0, 500]), [north(520), north(480), north(0)], tolerance)
+  matching = match_waypoints(track([0, 500]), named([520, 480, 0]), tolerance)
   expect matching.stops.map(stop => stop.waypoint) == [2, 0, 1]
+}
+
+test "a waypoint with no name is left off, even if it's on the track" {
+  var waypoints = named([0, 500])
+  waypoints[0].name = none
+  expect match_waypoints(track([0, 500]), waypoints, tolerance)
+    == Matching { stops: [Stop { point: 1, waypoint: 1 }], left_off: [0] }
 }
 
 expect distance_to_track(track([0, 500, 1000]), north(700)) == 200_000
