@@ -1,9 +1,15 @@
 import ./itinerary { Visit }
+import ./stops { Stop }
+
+// The card doesn't show where a stop is.
+fn visit(name: Str, is_repeat: Bool = false) -> Visit {
+  Visit { stop: Stop { point: 0, waypoint: 0 }, name, is_repeat }
+}
 
 fn one_leg(title: Text?, start: Str) -> Itinerary {
   Itinerary {
     title,
-    visits: [Visit { name: start, is_repeat: false }, Visit { name: "Top", is_repeat: false }],
+    visits: [visit(start), visit("Top")],
     legs: [Measure { distance: 1_205_000, climb: 45_499 }],
     distance_before: 4999,
     distance_after: 0,
@@ -28,12 +34,7 @@ test "a card with nothing to explain has no notes" {
 test "gaps, incomplete climbs, repeats and the ends of the track are marked" {
   card = render(Itinerary {
     title: "富士山",
-    visits: [
-      Visit { name: "Gate", is_repeat: false },
-      Visit { name: "Hut", is_repeat: false },
-      Visit { name: "Top", is_repeat: false },
-      Visit { name: "Gate", is_repeat: true },
-    ],
+    visits: [visit("Gate"), visit("Hut"), visit("Top"), visit("Gate", is_repeat: true)],
     legs: [
       Measure { distance: 500_000, gaps: 1 },
       Measure { distance: 12_000_000, climb: 1_310_000, is_climb_incomplete: true },

@@ -4,7 +4,7 @@ import ./gpx { Document, Warning, Waypoint }
 import ./stops { Stop }
 import ./trail { Measure, Point }
 
-pub data Visit { name: Text, is_repeat: Bool }
+pub data Visit { stop: Stop, name: Text, is_repeat: Bool }
 
 // `legs[i]` leads from `visits[i]` to `visits[i + 1]`.
 pub data Itinerary {
@@ -20,30 +20,105 @@ pub table NoCard | reason: Str {
   too_few_stops  | "its track makes fewer than two stops at named waypoints"
 }
 
-// Adds a warning for each waypoint that's left off, even if it then fails with NoCard.
+// Adds a warning for each waypoint that's left off, even if it then fails with too few stops.
 pub fn plan(document: Document, tolerance: Millimeters, edit warnings: List<Warning>) -> Itinerary {
-  points = document.points
-  if points.is_empty() { fail NoCard.no_track }
-
-  waypoints = document.waypoints
-  matching = stops.match_waypoints(points, waypoints, tolerance)
-  for index in matching.left_off { warnings.push(left_off(waypoints[index], points, tolerance)) }
-
-  [first, .., last] = matching.stops else fail NoCard.too_few_stops
-  var visits = List<Visit>(), is_visited = List.filled(waypoints.size, false)
-  for stop in matching.stops {
-    name = waypoints[stop.waypoint].name else panic("only named waypoints are stops")
-    visits.push(Visit { name, is_repeat: is_visited[stop.waypoint] })
-    is_visited[stop.waypoint] = true
+  claim if document.points.is_empty() {
+    fails NoCard.no_track
+  } else if has_two_stops(document, tolerance) {
+    succeeds and is_plan_for(result, document, tolerance)
+  } else {
+    fails NoCard.too_few_stops
   }
 
+  claim (old warnings).is_prefix_of(warnings)
+  claim if not document.points.is_empty() {
+    are_warnings_for(warnings[(old warnings).size..], document, tolerance)
+  }
+
+  // No waypoint vanishes: each is on the card under its own name, or gets a warning.
+  claim if succeeds {
+    every index, waypoint in document.waypoints {
+      (any visit in result.visits { visit.stop.waypoint == index and waypoint.name == visit.name })
+        or any warning in warnings[(old warnings).size..] {
+          warning.place_in_file == waypoint.place_in_file
+        }
+    }
+  }
+
+  (points, waypoints) = (document.points, document.waypoints)
+  if points.is_empty() { fail NoCard.no_track }
+
+  matching = stops.match_waypoints(points, waypoints, tolerance)
+  warnings.append(matching.left_off.map(index => left_off(waypoints[index], points, tolerance)))
+
+  [first, .., last] = matching.stops else fail NoCard.too_few_stops
   Itinerary {
     title: document.title,
-    visits,
+    visits: label(matching.stops, waypoints),
     legs: legs_between(matching.stops, points),
     distance_before: trail.measure(points[..=first.point]).distance,
     distance_after: trail.measure(points[last.point..]).distance,
   }
+}
+
+spec fn is_plan_for(planned: Itinerary, document: Document, tolerance: Int) -> Bool {
+  (points, route) = (document.points, planned.visits.map(visit => visit.stop))
+  stops.is_route(route, points, document.waypoints, tolerance)
+    and are_labeled(planned.visits, document.waypoints)
+    and (every i, leg in planned.legs {
+      trail.describes(leg, points[route[i].point..=route[i + 1].point])
+    })
+    and planned.distance_before == trail.walked(points[..=route[0].point])
+    and planned.distance_after == trail.walked(points[route[route.size - 1].point..])
+    and planned.title == document.title
+}
+
+// There's one warning for each waypoint that's left off, and it points to that waypoint.
+spec fn are_warnings_for(warnings: [Warning], document: Document, tolerance: Int) -> Bool {
+  indexes = stops.left_off_indexes(document.points, document.waypoints, tolerance)
+  warnings.size == indexes.size and every i, index in indexes {
+    warnings[i].place_in_file == document.waypoints[index].place_in_file
+  }
+}
+
+spec fn has_two_stops(document: Document, tolerance: Int) -> Bool {
+  any a: Stop {
+    any b: Stop {
+      a != b
+        and stops.belongs(a, document.points, document.waypoints, tolerance)
+        and stops.belongs(b, document.points, document.waypoints, tolerance)
+    }
+  }
+}
+
+// Each visit bears its own waypoint's name, and is a repeat just if that waypoint came earlier.
+spec fn are_labeled(visits: [Visit], waypoints: [Waypoint]) -> Bool {
+  every i, visit in visits {
+    waypoints.get(visit.stop.waypoint) is some(waypoint)
+      and waypoint.name == visit.name
+      and visit.is_repeat
+        == any earlier in 0..i { visits[earlier].stop.waypoint == visit.stop.waypoint }
+  }
+}
+
+fn label(route: [Stop], waypoints: [Waypoint]) -> List<Visit> {
+  claim result.map(visit => visit.stop) == route
+  claim are_labeled(result, waypoints)
+
+  var visits = List<Visit>(), is_visited = List.filled(waypoints.size, false)
+  for done, stop in route {
+    invariant visits.size == done and every i in 0..done { visits[i].stop == route[i] }
+    invariant are_labeled(visits, waypoints)
+    invariant every index, is_seen in is_visited {
+      is_seen == any i in 0..done { visits[i].stop.waypoint == index }
+    }
+
+    name = waypoints[stop.waypoint].name else panic("only named waypoints are stops")
+    visits.push(Visit { stop, name, is_repeat: is_visited[stop.waypoint] })
+    is_visited[stop.waypoint] = true
+  }
+
+  visits
 }
 
 fn left_off(waypoint: Waypoint, points: [Point], tolerance: Millimeters) -> Warning {

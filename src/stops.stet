@@ -136,8 +136,10 @@ pub spec fn in_walking_order(stops: [Stop]) -> Bool {
   }
 }
 
-pub spec fn stops_at(points: [Point], waypoint: Waypoint, tolerance: Int, at: Int) -> Bool {
-  waypoint.name is not none and is_stop(points, waypoint.position, tolerance, at)
+// Whether the walk makes this stop.
+pub spec fn belongs(stop: Stop, points: [Point], waypoints: [Waypoint], tolerance: Int) -> Bool {
+  waypoint = waypoints.get(stop.waypoint) else return false
+  waypoint.name is not none and is_stop(points, waypoint.position, tolerance, stop.point)
 }
 
 // Whether the list has every stop of the walk, in order, and nothing else.
@@ -148,21 +150,19 @@ pub spec fn is_route(
   tolerance: Int,
 ) -> Bool {
   in_walking_order(stops)
-    and (every stop in stops {
-      stop.waypoint < waypoints.size
-        and stops_at(points, waypoints[stop.waypoint], tolerance, stop.point)
-    })
-    and every index, waypoint in waypoints {
-      every at in 0..points.size {
-        if stops_at(points, waypoint, tolerance, at) {
-          any stop in stops { stop.point == at and stop.waypoint == index }
-        }
-      }
+    and (every stop in stops { belongs(stop, points, waypoints, tolerance) })
+    and every stop: Stop {
+      if belongs(stop, points, waypoints, tolerance) { stops.has(stop) }
     }
 }
 
-pub spec fn is_left_off(points: [Point], waypoint: Waypoint, tolerance: Int) -> Bool {
+spec fn is_left_off(waypoint: Waypoint, points: [Point], tolerance: Int) -> Bool {
   waypoint.name is none or not is_near(points, waypoint.position, tolerance)
+}
+
+// The indexes of the waypoints that have no name, or no track point within the tolerance.
+pub spec fn left_off_indexes(points: [Point], waypoints: [Waypoint], tolerance: Int) -> [Int] {
+  range_list(0, waypoints.size).filter(index => is_left_off(waypoints[index], points, tolerance))
 }
 
 pub data Matching {
@@ -172,42 +172,25 @@ pub data Matching {
 
 pub fn match_waypoints(points: [Point], waypoints: [Waypoint], tolerance: Millimeters) -> Matching {
   claim is_route(result.stops, points, waypoints, tolerance)
-  claim every index, waypoint in waypoints {
-    if is_left_off(points, waypoint, tolerance) {
-      result.left_off.has(index)
-    } else {
-      any stop in result.stops { stop.waypoint == index }
-    }
-  }
-
-  claim every index in result.left_off {
-    index < waypoints.size and is_left_off(points, waypoints[index], tolerance)
+  claim result.left_off == left_off_indexes(points, waypoints, tolerance)
+  claim every index in 0..waypoints.size {
+    result.left_off.has(index) or any stop in result.stops { stop.waypoint == index }
   }
 
   var stops = List<Stop>(), left_off = List<Size>()
   for index, waypoint in waypoints {
+    invariant left_off
+      == range_list(0, index).filter(done => is_left_off(waypoints[done], points, tolerance))
     invariant every done in 0..index {
-      if is_left_off(points, waypoints[done], tolerance) {
-        left_off.has(done)
-      } else {
-        any stop in stops { stop.waypoint == done }
-      }
-    }
-
-    invariant every done in left_off {
-      done < index and is_left_off(points, waypoints[done], tolerance)
+      left_off.has(done) or any stop in stops { stop.waypoint == done }
     }
 
     invariant every stop in stops {
-      stop.waypoint < index and stops_at(points, waypoints[stop.waypoint], tolerance, stop.point)
+      stop.waypoint < index and belongs(stop, points, waypoints, tolerance)
     }
 
-    invariant every done in 0..index {
-      every at in 0..points.size {
-        if stops_at(points, waypoints[done], tolerance, at) {
-          any stop in stops { stop.point == at and stop.waypoint == done }
-        }
-      }
+    invariant every stop: Stop {
+      if stop.waypoint < index and belongs(stop, points, waypoints, tolerance) { stops.has(stop) }
     }
 
     invariant every j in 0..stops.size {
@@ -221,7 +204,12 @@ pub fn match_waypoints(points: [Point], waypoints: [Waypoint], tolerance: Millim
     }
 
     if found.is_empty() { left_off.push(index) }
-    stops.append(found.map(point => Stop { point, waypoint: index }))
+    added = found.map(point => Stop { point, waypoint: index })
+    prove every stop: Stop {
+      if stop.waypoint == index and belongs(stop, points, waypoints, tolerance) { added.has(stop) }
+    }
+
+    stops.append(added)
   }
 
   stops.sort_by(stop => (stop.point, stop.waypoint))
