@@ -63,13 +63,15 @@ pub fn plan(document: Document, tolerance: Millimeters, edit warnings: List<Warn
 
 spec fn is_plan_for(planned: Itinerary, document: Document, tolerance: Int) -> Bool {
   (points, route) = (document.points, planned.visits.map(visit => visit.stop))
+  (start, end) = (route[0].point, route[route.size - 1].point)
   stops.is_route(route, points, document.waypoints, tolerance)
     and are_labeled(planned.visits, document.waypoints)
     and (every i, leg in planned.legs {
       trail.describes(leg, points[route[i].point..=route[i + 1].point])
     })
-    and planned.distance_before == trail.walked(points[..=route[0].point])
-    and planned.distance_after == trail.walked(points[route[route.size - 1].point..])
+    and trail.add_up_to(planned.legs, points[start..=end])
+    and planned.distance_before == trail.walked(points[..=start])
+    and planned.distance_after == trail.walked(points[end..])
     and planned.title == document.title
 }
 
@@ -143,13 +145,13 @@ fn legs_between(route: [Stop], points: [Point]) -> List<Measure> {
     trail.describes(leg, points[route[i].point..=route[i + 1].point])
   }
 
-  // No stretch of the track between the first stop and the last is lost, or counted twice.
-  claim result.sum(leg => leg.distance)
-    == trail.walked(points[route[0].point..=route[route.size - 1].point])
+  claim trail.add_up_to(result, points[route[0].point..=route[route.size - 1].point])
 
   var legs = List<Measure>()
   for i in 1..route.size {
-    proof trail.distance_adds_up(points, route[0].point, route[i - 1].point, route[i].point)
+    invariant trail.add_up_to(legs, points[route[0].point..=route[i - 1].point])
+
+    proof trail.legs_add_up(points, route[0].point, route[i - 1].point, route[i].point)
     legs.push(trail.measure(points[route[i - 1].point..=route[i].point]))
   }
 
@@ -157,6 +159,14 @@ fn legs_between(route: [Stop], points: [Point]) -> List<Measure> {
 }
 
 pub fn total(legs: [Measure]) -> Measure {
+  claim result.distance == legs.sum(leg => leg.distance)
+  claim result.climb == legs.sum(leg => leg.climb)
+  claim result.gaps == legs.sum(leg => leg.gaps)
+  claim result.is_climb_incomplete == any leg in legs { leg.is_climb_incomplete }
+
+  // A leg's mark is never missing from the total, which decides whether the card explains it.
+  claim (result.gaps > 0) == any leg in legs { leg.gaps > 0 }
+
   Measure {
     distance: legs.sum(leg => leg.distance),
     climb: legs.sum(leg => leg.climb),

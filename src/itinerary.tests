@@ -48,6 +48,14 @@ test "waypoints that are left off are reported, even if there's then no card" {
   ]
 }
 
+test "a rise past a stop with no elevation is in neither leg, and both say so" {
+  var document = walk([0, 1, 2], [("Gate", 0), ("Hut", 1), ("Top", 2)]), warnings = List<Warning>()
+  document.points[1].elevation = none
+  legs = plan(document, 50_000, edit warnings).legs
+  expect legs == List.filled(2, Measure { distance: step, is_climb_incomplete: true })
+  expect total(legs) == Measure { distance: 2 * step, is_climb_incomplete: true }
+}
+
 test "waypoints alone make no card" {
   var warnings = List<Warning>()
   expect plan(walk([], [("Gate", 0), ("Top", 1)]), 50_000, edit warnings) fails :no_track

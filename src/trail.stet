@@ -54,6 +54,16 @@ pub spec fn describes(measured: Measure, points: [Point]) -> Bool {
     and measured.is_climb_incomplete == lacks_elevation(points)
 }
 
+// Whether no stretch of the points is lost from the legs, or counted twice. If a stop has no
+// elevation, the rise past it is in neither of its legs, so an incomplete climb may add up to less.
+pub spec fn add_up_to(legs: [Measure], points: [Point]) -> Bool {
+  legs.sum(leg => leg.distance) == walked(points)
+    and legs.sum(leg => leg.gaps) == gap_count(points)
+    and legs.any(leg => leg.is_climb_incomplete) == lacks_elevation(points)
+    and legs.sum(leg => leg.climb) <= known_climb(points)
+    and (lacks_elevation(points) or legs.sum(leg => leg.climb) == known_climb(points))
+}
+
 // The length of the steps that stay within a segment.
 pub spec fn walked(points: [Point]) -> Int {
   [.., from, to] = points else return 0
@@ -110,12 +120,23 @@ pub proof fn a_gap_adds_nothing(before: [Point], after: [Point]) {
   if after.size > 1 { a_gap_adds_nothing(before, after[..after.size - 1]) }
 }
 
-pub proof fn distance_adds_up(points: [Point], from: Int, via: Int, to: Int) {
+pub proof fn legs_add_up(points: [Point], from: Int, via: Int, to: Int) {
   require 0 <= from <= via <= to < points.size
 
-  claim walked(points[from..=to]) == walked(points[from..=via]) + walked(points[via..=to])
+  spec whole = points[from..=to]
+  spec first = points[from..=via]
+  spec second = points[via..=to]
 
-  if via < to { distance_adds_up(points, from, via, to - 1) }
+  claim walked(whole) == walked(first) + walked(second)
+  claim gap_count(whole) == gap_count(first) + gap_count(second)
+  claim lacks_elevation(whole) == (lacks_elevation(first) or lacks_elevation(second))
+  claim known_climb(whole) >= known_climb(first) + known_climb(second)
+  claim lacks_elevation(second) or known_climb(whole) == known_climb(first) + known_climb(second)
+
+  // The induction needs this.
+  claim latest_elevation(second) is none or latest_elevation(second) == latest_elevation(whole)
+
+  if via < to { legs_add_up(points, from, via, to - 1) }
 }
 
 // What a walker climbs within the segments, given the true height of every point.
