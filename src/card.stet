@@ -3,7 +3,7 @@ import decimal
 import printf
 import unicode
 import ./geo { Millimeters }
-import ./itinerary { Itinerary }
+import ./itinerary { Itinerary, Visit }
 import ./trail { Measure }
 
 const label_width = 5
@@ -22,15 +22,34 @@ const incomplete_note = """
 
   """
 
-// Each name has a line to itself, so that a long one can't push the figures off the page.
 pub fn render(planned: Itinerary) -> Text {
+  // Each leg's row is on the card, between the names of its own two stops.
+  claim every i, leg in planned.legs {
+    result.contains(
+      stop_line(planned.visits, i) + figures("  |", leg) + stop_line(planned.visits, i + 1)
+    )
+  }
+
+  claim result.contains(figures("Total", itinerary.total(planned.legs)))
+  claim if planned.legs.any(leg => leg.gaps > 0) { result.contains(gap_note) }
+  claim if planned.legs.any(leg => leg.is_climb_incomplete) { result.contains(incomplete_note) }
+
   title = printf.replace_control_chars(planned.title else "Trail card")
   var card = "{title}\n{"=".repeat(unicode.display_width(title))}\n\n"
   card.add(columns("", "Distance", "Climb") + "\n")
-  for index, visit in planned.visits {
-    again = if visit.is_repeat { " (again)" } else { "" }
-    card.add("{"{index + 1}".pad_start(3)}. {printf.replace_control_chars(visit.name)}{again}\n")
-    if planned.legs.get(index) is some(leg) { card.add(figures("  |", leg)) }
+  card.add(stop_line(planned.visits, 0))
+  for index, leg in planned.legs {
+    invariant card.ends_with(stop_line(planned.visits, index))
+    invariant every i in 0..index {
+      card.contains(
+        stop_line(planned.visits, i)
+          + figures("  |", planned.legs[i])
+          + stop_line(planned.visits, i + 1)
+      )
+    }
+
+    card.add(figures("  |", leg))
+    card.add(stop_line(planned.visits, index + 1))
   }
 
   total = itinerary.total(planned.legs)
@@ -41,7 +60,39 @@ pub fn render(planned: Itinerary) -> Text {
   if notes.is_empty() { card } else { "{card}\n{notes}" }
 }
 
+// Each name has a line to itself, so that a long one can't push the figures off the page.
+fn stop_line(visits: [Visit], index: Size) -> Text {
+  claim result.contains(printf.replace_control_chars(visits[index].name))
+
+  again = if visits[index].is_repeat { " (again)" } else { "" }
+  "{"{index + 1}".pad_start(3)}. {printf.replace_control_chars(visits[index].name)}{again}\n"
+}
+
+// The climb is to the nearest meter, and a climb that may be short never reads as flat.
+spec fn climb_text(leg: Measure) -> [u8] {
+  if leg.is_climb_incomplete and leg.climb < 500 { return "unknown" }
+  signed_decimal((leg.climb + 500) / 1000) + " m"
+}
+
+spec fn marks_text(leg: Measure) -> [u8] {
+  gaps = if leg.gaps == 1 {
+    decimal_with_commas(1) + " GAP"
+  } else {
+    decimal_with_commas(leg.gaps) + " GAPS"
+  }
+
+  match (leg.gaps > 0, leg.is_climb_incomplete) {
+    (false, false) => ""
+    (false, true) => "  CLIMB INCOMPLETE"
+    (true, false) => "  " + gaps
+    (true, true) => "  " + gaps + ", CLIMB INCOMPLETE"
+  }
+}
+
 fn figures(label: Str, leg: Measure) -> Text {
+  claim result.contains(kilometers(leg.distance))
+  claim result.bytes.ends_with(" " + climb_text(leg) + marks_text(leg) + "\n")
+
   meters = leg.climb.mul_div(1, 1000, :half_up) else never
 
   // "0 m" would read as a flat walk.
@@ -62,6 +113,9 @@ fn columns(label: Str, distance: Str, climb: Str) -> Text {
 }
 
 fn footnotes(planned: Itinerary, total: Measure) -> Text {
+  claim if total.gaps > 0 { result.contains(gap_note) }
+  claim if total.is_climb_incomplete { result.contains(incomplete_note) }
+
   var notes = ""
   if total.gaps > 0 { notes.add(gap_note) }
   if total.is_climb_incomplete { notes.add(incomplete_note) }
@@ -78,5 +132,7 @@ fn not_counted(distance: Millimeters, place: Str) -> Text {
 fn kilometers(distance: Millimeters) -> Text { "{decimal.text(hundredths_of_km(distance), 2)} km" }
 
 fn hundredths_of_km(distance: Millimeters) -> Int {
+  claim distance - 5000 < result * 10_000 <= distance + 5000
+
   distance.mul_div(1, 10_000, :half_up) else never
 }

@@ -1,4 +1,3 @@
-import ./itinerary { Visit }
 import ./stops { Stop }
 
 // The card doesn't show where a stop is.
