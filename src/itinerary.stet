@@ -76,7 +76,7 @@ spec fn is_plan_for(planned: Itinerary, document: Document, tolerance: Int) -> B
 }
 
 // There's one warning for each waypoint that's left off, and it points to that waypoint.
-spec fn are_warnings_for(warnings: [Warning], document: Document, tolerance: Int) -> Bool {
+pub spec fn are_warnings_for(warnings: [Warning], document: Document, tolerance: Int) -> Bool {
   indexes = stops.left_off_indexes(document.points, document.waypoints, tolerance)
   warnings.size == indexes.size and every i, index in indexes {
     warnings[i].place_in_file == document.waypoints[index].place_in_file

@@ -23,6 +23,36 @@ const io_failed: u8 = 2  // A wrong command line gets this code too.
 const no_card: u8 = 3
 
 fn main() -> u8 {
+  // The card is made from the file that was read, at the tolerance that was asked for.
+  claim before gpx.parse(file) { io.Reader.read_all returned file }
+  claim before itinerary.plan(document, tolerance, _) {
+    (any gpx.parse(_) returned parsed { identical(parsed, document) })
+      and any cli.read<Options>(_, _, _, _, _) returned options {
+        tolerance == options.tolerance * 1000
+      }
+  }
+
+  claim before print_card(planned) { itinerary.plan returned planned }
+  claim after itinerary.plan(_, _, _) returned _ { print_card called }
+  claim after print_card(_) failed _ { result == io_failed }
+  claim after print_card(_) returned _ { result == 0 }
+  claim never uses Stdout except [print_card, cli.read, cli.report]
+
+  // Whether or not there's a card, every waypoint that's left off is reported.
+  claim after gpx.parse(_) returned _ { print_warnings called }
+  claim before print_warnings(_, warnings) {
+    any cli.read<Options>(_, _, _, _, _) returned options {
+      any gpx.parse(_) returned document {
+        are_all_warnings(warnings, document, options.tolerance * 1000)
+      }
+    }
+  }
+
+  claim after itinerary.plan(_, _, _) failed _ { result == no_card }
+  claim after gpx.parse(_) failed scan.ParseError { line, column, .. } {
+    result == invalid_file and print_located(place: scan.Position { line, column }) called
+  }
+
   options = cli.read<Options>("trailcard") catch e { return cli.report(e) }
   name = if options.file.path() is none { "<stdin>" } else { options.file.text() }
   file = io.reader_or_stdin(options.file.path()).read_all() catch e {
@@ -42,14 +72,29 @@ fn main() -> u8 {
   }
 
   print_warnings(name, warnings)
-  io.with_stdout(print => print(card.render(planned))) catch e {
+  print_card(planned) catch e {
     return io.report(io_failed, "trailcard: the card is incomplete: {e}")
   }
 
   0
 }
 
+fn print_card(planned: itinerary.Itinerary) {
+  claim if succeeds { io.printed() == card.render(planned).bytes }
+
+  io.with_stdout(print => print(card.render(planned)))
+}
+
+// The reader's warnings come first, and then one for each waypoint that's left off.
+spec fn are_all_warnings(warnings: [gpx.Warning], document: gpx.Document, tolerance: Int) -> Bool {
+  document.warnings.is_prefix_of(warnings)
+    and (document.points.is_empty()
+      or itinerary.are_warnings_for(warnings[document.warnings.size..], document, tolerance))
+}
+
 fn print_warnings(file_name: Str, warnings: [gpx.Warning]) {
+  claim every warning in warnings { print_located(place: warning.place_in_file) called }
+
   for warning in warnings.sorted_by(w => (w.place_in_file.line, w.place_in_file.column)) {
     print_located(file_name, warning.place_in_file, "warning: {warning.message}")
   }

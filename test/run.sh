@@ -40,5 +40,10 @@ expect_text err 'fewer than two stops'
 expect_exit 2 "$PROGRAM" missing
 expect_text err 'no such file or folder'
 
+if [ -c /dev/full ]; then
+  expect_exit 2 sh -c '"$PROGRAM" walk.gpx > /dev/full'
+  expect_text err 'the card is incomplete'
+fi
+
 expect_exit 0 "$PROGRAM" --help
 expect_text out usage
