@@ -54,6 +54,8 @@ type Parser {
 }
 
 fn Parser.read_gpx(edit self) {
+  proved require @reader.depth() == 0
+
   root = @reader.read_root()
   @check_root(root)
 
@@ -98,6 +100,9 @@ fn Parser.check_root(self, root: Element) {
 
 // Returns the file's name.
 fn Parser.read_metadata(edit self, metadata: Element) -> Text? {
+  proved require @reader.depth() > 0
+  claim if succeeds { @reader.depth() == old @reader.depth() - 1 }
+
   @check_attributes(metadata, [])
   var name: Text? = none
   var children = Children { parent: :metadata }
@@ -109,6 +114,9 @@ fn Parser.read_metadata(edit self, metadata: Element) -> Text? {
 }
 
 fn Parser.read_waypoint(edit self, waypoint: Element) {
+  proved require @reader.depth() > 0
+  claim if succeeds { @reader.depth() == old @reader.depth() - 1 }
+
   place_in_file = @locate(waypoint.at)
   (position, _, name) = @read_point(waypoint, :wpt)
   @document.waypoints.push(Waypoint { name, position, place_in_file })
@@ -116,6 +124,9 @@ fn Parser.read_waypoint(edit self, waypoint: Element) {
 
 // Returns the track's name.
 fn Parser.read_track(edit self, track: Element) -> Text? {
+  proved require @reader.depth() > 0
+  claim if succeeds { @reader.depth() == old @reader.depth() - 1 }
+
   @check_attributes(track, [])
   var name: Text? = none
   var children = Children { parent: :trk }
@@ -131,6 +142,9 @@ fn Parser.read_track(edit self, track: Element) -> Text? {
 }
 
 fn Parser.read_segment(edit self, segment: Element) {
+  proved require @reader.depth() > 0
+  claim if succeeds { @reader.depth() == old @reader.depth() - 1 }
+
   @check_attributes(segment, [])
   var children = Children { parent: :trkseg }
   while @next_child(edit children) is some(child) {
@@ -147,6 +161,9 @@ fn Parser.read_segment(edit self, segment: Element) {
 
 // Reads a waypoint or a track point, and returns its position, elevation and name.
 fn Parser.read_point(edit self, point: Element, kind: Parent) -> (Position, Elevation?, Text?) {
+  proved require @reader.depth() > 0
+  claim if succeeds { @reader.depth() == old @reader.depth() - 1 }
+
   lat = @required_attribute(point, "lat")
   lon = @required_attribute(point, "lon")
   @check_attributes(point, ["lat", "lon"])
@@ -172,6 +189,9 @@ fn Parser.read_point(edit self, point: Element, kind: Parent) -> (Position, Elev
 }
 
 fn Parser.read_elevation(edit self, element: Element) -> Elevation {
+  proved require @reader.depth() > 0
+  claim if succeeds { @reader.depth() == old @reader.depth() - 1 }
+
   text = @read_text(element)
   gpx_numbers.elevation(text) catch e {
     fail @reader.error_at(element.at, "elevation \"{text.trim()}\" {e.problem}")
@@ -180,11 +200,17 @@ fn Parser.read_elevation(edit self, element: Element) -> Elevation {
 
 // Returns the name on one line, or none if it's blank.
 fn Parser.read_name(edit self, element: Element) -> Text? {
+  proved require @reader.depth() > 0
+  claim if succeeds { @reader.depth() == old @reader.depth() - 1 }
+
   name = unicode.words(@read_text(element)).join(" ")
   if name.is_empty() { none } else { name }
 }
 
 fn Parser.read_text(edit self, element: Element) -> Text {
+  proved require @reader.depth() > 0
+  claim if succeeds { @reader.depth() == old @reader.depth() - 1 }
+
   @check_attributes(element, [])
   var text = ""
   loop {
@@ -198,6 +224,9 @@ fn Parser.read_text(edit self, element: Element) -> Text {
 
 // What's skipped only has to be well-formed XML.
 fn Parser.skip(edit self, element: Element) {
+  proved require @reader.depth() > 0
+  claim if succeeds { @reader.depth() == old @reader.depth() - 1 }
+
   match element.local_name {
     "rte" => @warn_once(element.at, "routes are ignored")
     "extensions" => @warn_once(element.at, "extensions are ignored")
@@ -230,6 +259,11 @@ type Children { parent: Parent, seen: List<Size> = [], latest: Size = 0 }
 
 // Returns none at the parent's end. The caller has to read or skip each child.
 fn Parser.next_child(edit self, edit children: Children) -> Element? {
+  proved require @reader.depth() > 0
+  claim if succeeds {
+    @reader.depth() == old @reader.depth() + if result is none { -1 } else { 1 }
+  }
+
   loop {
     match take @reader.next() {
       :end => return none

@@ -34,14 +34,21 @@ pub type Reader {
 
 // `text` comes from `xml_text.decode`. Call `read_root`, read up to its end, and call `finish`.
 pub fn Reader.new(text: Str) -> Reader {
+  claim result.depth() == 0
+
   var bindings = Map<Text, List<Text>>()
   bindings["xml"] = [xml_namespace]
   Reader { input: scan.new(text), bindings }
 }
 
+// How many elements are open.
+pub spec fn Reader.depth(self) -> Int { @open.size }
+
 pub fn Reader.error_at(self, at: Size, message: Str) -> ParseError { @input.error_at(at, message) }
 
 pub fn Reader.read_root(edit self) -> Element {
+  claim if succeeds { @depth() == (old self).depth() + 1 }
+
   xml_text.skip_declaration(edit @input)
   @skip_padding()
   at = @input.offset()
@@ -54,7 +61,7 @@ pub fn Reader.read_root(edit self) -> Element {
 }
 
 pub fn Reader.finish(edit self) {
-  require @open.is_empty()
+  proved require @depth() == 0
 
   @skip_padding()
   if not @input.is_at_end() {
@@ -72,7 +79,14 @@ fn Reader.skip_padding(edit self) {
 
 // Returns the next part of the innermost open element.
 pub fn Reader.next(edit self) -> Event {
-  require not @open.is_empty()
+  proved require @depth() > 0
+  claim if succeeds {
+    @depth() - (old self).depth() == match result {
+      :start(_) => 1
+      :text(_, _) => 0
+      :end => -1
+    }
+  }
 
   OpenElement { name, at: opened_at, is_self_closing, .. } = @open[@open.size - 1]
   if is_self_closing { return @leave() }
@@ -93,6 +107,9 @@ pub fn Reader.next(edit self) -> Event {
 
 // Reads past the end of the innermost open element.
 pub fn Reader.skip_element(edit self) {
+  proved require @depth() > 0
+  claim if succeeds { @depth() == (old self).depth() - 1 }
+
   depth = @open.size
   while @open.size >= depth { _ = @next() }
 }
