@@ -53,8 +53,14 @@ type Parser {
   located: (Size, scan.Position) = (0, scan.Position { line: 1, column: 1 }),
 }
 
+// Whether no point has the number that the next segment will get, or a later one.
+spec fn Parser.is_between_segments(self) -> Bool {
+  every point in @document.points { point.segment < @segment }
+}
+
 fn Parser.read_gpx(edit self) {
   proved require @reader.depth() == 0
+  proved require @is_between_segments()
 
   root = @reader.read_root()
   @check_root(root)
@@ -126,6 +132,8 @@ fn Parser.read_waypoint(edit self, waypoint: Element) {
 fn Parser.read_track(edit self, track: Element) -> Text? {
   proved require @reader.depth() > 0
   claim if succeeds { @reader.depth() == old @reader.depth() - 1 }
+  proved require @is_between_segments()
+  claim if succeeds { @is_between_segments() }
 
   @check_attributes(track, [])
   var name: Text? = none
@@ -144,6 +152,18 @@ fn Parser.read_track(edit self, track: Element) -> Text? {
 fn Parser.read_segment(edit self, segment: Element) {
   proved require @reader.depth() > 0
   claim if succeeds { @reader.depth() == old @reader.depth() - 1 }
+  proved require @is_between_segments()
+  claim if succeeds { @is_between_segments() }
+
+  // The segment's points are all joined to each other, and none is joined to an earlier point.
+  spec earlier = old @document.points
+  claim if succeeds {
+    @document.points.size >= earlier.size
+      and identical(@document.points[..earlier.size], earlier)
+      and every point in @document.points[earlier.size..] {
+        point.segment == old @segment and every other in earlier { other.segment != point.segment }
+      }
+  }
 
   @check_attributes(segment, [])
   var children = Children { parent: :trkseg }
