@@ -96,6 +96,26 @@ test "what the schema doesn't allow is located" {
     == "3:16: </extensions> doesn't match the <a> on line 3"
 }
 
+test "each element that's read refuses an unknown attribute" {
+  expect error_in("{header.trim_suffix(">")}\n id='1'/>")
+    == "2:2: <gpx> can't have the attribute id"
+
+  (parents, name) = each(
+    ("", "metadata"),
+    ("", "trk"),
+    ("<trk>", "trkseg"),
+    ("<trk>", "name"),
+    ("<wpt lat='1' lon='2'>", "ele"),
+  )
+  expect error_in_body("{parents}<{name}\n id='1'>") == "3:2: <{name}> can't have the attribute id"
+}
+
+test "any run of whitespace in a name is one space" {
+  waypoints =
+    document("<wpt lat='1' lon='2'><name>a&#13;\tb\u{a0}\u{2028}c\u{85}</name></wpt>").waypoints
+  expect waypoints[0].name == "a b c"
+}
+
 const ridge: [u8] = embed "../examples/ridge.gpx"
 
 test "a file that's cut short anywhere is refused" {

@@ -30,3 +30,25 @@ test "an elevation is somewhere that a person could be" {
     each("-32768", "100000.001", "9".repeat(30), "9".repeat(400))
   ) fails :elevation_range
 }
+
+type Thousandths = Int where -200_000 <= it <= 200_000
+
+test "a coordinate is read as it's written, just if it's in its range" (thousandths: Thousandths) {
+  text = decimal.text(thousandths, 3)
+  degrees = F64(thousandths) / 1000.0
+  if -90_000 <= thousandths <= 90_000 {
+    expect latitude(text) == degrees
+  } else {
+    expect latitude(text) fails :latitude_range
+  }
+
+  if -180_000 <= thousandths < 180_000 {
+    expect longitude(text) == degrees
+  } else {
+    expect longitude(text) fails :longitude_range
+  }
+}
+
+test "an elevation is read to the millimeter" (millimeters: Elevation) {
+  expect elevation(decimal.text(millimeters, 3)) == millimeters
+}

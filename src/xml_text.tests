@@ -12,7 +12,7 @@ expect decode("\u{feff}<a>\r\né\r\r\n</a>") == "<a>\né\n\n</a>"
 expect decode("<?xml-stylesheet x?>") == "<?xml-stylesheet x?>"
 expect error_in(`<?xml version = "1.0" encoding="UTF-8" standalone='no' ?>`) == "no error"
 expect decode(declared("ISO-8859-1", ['a', 0xe9])).ends_with("\naé")
-expect decode(declared("us-ascii", "a")).ends_with("\na")
+expect decode(declared("us-ascii", "a\u{7f}")).ends_with("\na\u{7f}")
 
 test "bytes that aren't text are located" {
   expect error_in(concat(["<a>\ré", [0xe9]])) == "2:2: byte 0xe9 isn't valid UTF-8"
@@ -22,7 +22,9 @@ test "bytes that aren't text are located" {
 }
 
 test "other encodings are refused, and not misread" {
-  expect error_in([0xff, 0xfe, '<', 0]) == "1:1: UTF-16 isn't supported: save the file as UTF-8"
+  utf16: [u8; 4] =
+    each([0xff, 0xfe, '<', 0], [0xfe, 0xff, 0, '<'], ['<', 0, 'a', 0], [0, '<', 0, 'a'])
+  expect error_in(utf16) == "1:1: UTF-16 isn't supported: save the file as UTF-8"
   expect error_in(declared("Shift_JIS", ""))
     == `1:31: encoding "Shift_JIS" isn't supported: save the file as UTF-8`
   expect error_in(concat(["\u{feff}", declared("ISO-8859-1", "")]))
@@ -31,7 +33,8 @@ test "other encodings are refused, and not misread" {
 
 test "faults in the declaration are located" {
   expect error_in("<?xml?>") == `1:6: the XML declaration has to begin with version="1.0"`
-  expect error_in("<?xml version='2.0'?>") == "1:16: the XML version has to be 1.0"
+  expect error_in("<?xml version='{each("2.0", "1.", "1.x")}'?>")
+    == "1:16: the XML version has to be 1.0"
   expect error_in("<?xml version '1.0'?>") == "1:15: expected = after version"
   expect error_in("<?xml version=1.0?>") == "1:15: the value of version has to be in quotes"
   expect error_in("<?xml version='1.0?>") == "1:16: the value of version has no closing quote"

@@ -23,6 +23,11 @@ test "tags, attributes and text" {
   expect tokens("<![CDATA[<&]]]><!-- <a> - --><!----><?go <a>?><?go?>") == "(<&])|-|-|-|-"
 }
 
+test "a name can be in any script" {
+  name = each("é", "гора", "山", "\u{10400}", "a\u{b7}\u{301}")
+  expect tokens("<{name}/>") == "{name}/"
+}
+
 test "faults in tags are located" {
   expect tokens("a < b") == "4: expected an element's name after < (write &lt; for the sign itself)"
   expect tokens("<a x='1'y='2'>") == "9: expected a space, > or /> in the tag <a"
