@@ -110,7 +110,6 @@ fn label(route: [Stop], waypoints: [Waypoint]) -> List<Visit> {
   var visits = List<Visit>(), is_visited = List.filled(waypoints.size, false)
   for done, stop in route {
     invariant visits.size == done and every i in 0..done { visits[i].stop == route[i] }
-    invariant are_labeled(visits, waypoints)
     invariant every index, is_seen in is_visited {
       is_seen == any i in 0..done { visits[i].stop.waypoint == index }
     }
@@ -149,8 +148,6 @@ fn legs_between(route: [Stop], points: [Point]) -> List<Measure> {
 
   var legs = List<Measure>()
   for i in 1..route.size {
-    invariant trail.add_up_to(legs, points[route[0].point..=route[i - 1].point])
-
     proof trail.legs_add_up(points, route[0].point, route[i - 1].point, route[i].point)
     legs.push(trail.measure(points[route[i - 1].point..=route[i].point]))
   }

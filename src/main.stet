@@ -38,7 +38,7 @@ fn main() -> u8 {
   claim after print_card(_) returned _ { result == 0 }
   claim never uses Stdout except [print_card, cli.read, cli.report]
 
-  // Whether or not there's a card, every waypoint that's left off is reported.
+  // If there's a track, every waypoint that's left off is reported, even if there's then no card.
   claim after gpx.parse(_) returned _ { print_warnings called }
   claim before print_warnings(_, warnings) {
     any cli.read<Options>(_, _, _, _, _) returned options {

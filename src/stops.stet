@@ -76,13 +76,11 @@ fn visits(points: [Point], place: Position, tolerance: Millimeters) -> List<Size
   var nearest_in_pass: Millimeters? = none
   spec var pass_start = 0
   for at, point in points {
+    // The current pass began at `pass_start`, and the stops before it are final.
     invariant 0 <= pass_start <= at
     invariant pass_start == 0 or how_far(points[pass_start - 1], place) > 2 * tolerance
     invariant every i in pass_start..at { how_far(points[i], place) <= 2 * tolerance }
     invariant every i in found { i < at and how_far(points[i], place) <= tolerance }
-    invariant every j in 0..found.size {
-      every i in 0..j { found[i] < found[j] }
-    }
 
     invariant every i in found {
       if i < pass_start { is_stop(points, place, tolerance, i) }
@@ -92,6 +90,7 @@ fn visits(points: [Point], place: Position, tolerance: Millimeters) -> List<Size
       if is_stop(points, place, tolerance, i) { found.has(i) }
     }
 
+    // If this pass has come within the tolerance, the last stop is its best point so far.
     invariant if nearest_in_pass is some(nearest) {
       found.last() is some(best)
         and best >= pass_start
