@@ -33,10 +33,16 @@ fn main() -> u8 {
   }
 
   claim before print_card(planned) { itinerary.plan returned planned }
-  claim after itinerary.plan(_, _, _) returned _ { print_card called }
-  claim after print_card(_) failed _ { result == io_failed }
-  claim after print_card(_) returned _ { result == 0 }
   claim never uses Stdout except [print_card, cli.read, cli.report]
+
+  // Each step that succeeds leads to the next.
+  claim cli.read called
+  claim after cli.read<Options>(_, _, _, _, _) returned _ { io.reader_or_stdin called }
+  claim after io.reader_or_stdin(_) returned _ { io.Reader.read_all called }
+  claim after io.Reader.read_all(_, _) returned _ { gpx.parse called }
+  claim after gpx.parse(_) returned _ { itinerary.plan called }
+  claim after itinerary.plan(_, _, _) returned _ { print_card called }
+  claim after print_card(_) returned _ { result == 0 }
 
   // If there's a track, every waypoint that's left off is reported, even if there's then no card.
   claim after gpx.parse(_) returned _ { print_warnings called }
@@ -48,6 +54,7 @@ fn main() -> u8 {
     }
   }
 
+  claim after print_card(_) failed _ { result == io_failed }
   claim after itinerary.plan(_, _, _) failed _ { result == no_card }
   claim after gpx.parse(_) failed scan.ParseError { line, column, .. } {
     result == invalid_file and print_located(place: scan.Position { line, column }) called
