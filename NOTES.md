@@ -13,8 +13,10 @@
 
 ## Other rules
 - A waypoint with no name, or a blank one, isn't a stop. It's reported and left off the card.
+- A file with no track points gets one message that says so, and no warning for each waypoint.
 - Waypoints that match the same track point keep the file's order, with a leg of 0.00 km between them.
 - A pause in the recording doesn't end a pass, so a hut where one segment ends and the next begins is one stop.
+- If two points of a pass are equally near its waypoint, the stop is at the first.
 - An empty segment adds no gap.
 - Track before the first stop or after the last is in no leg and not in the total. A footnote gives its length, from 5 m up.
 - A longitude of exactly 180 is refused, as the GPX schema says. So is a number with an exponent, and an empty `<ele/>`.

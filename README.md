@@ -53,10 +53,21 @@ The whole file has to be well-formed XML 1.0 with namespaces, in UTF-8, ISO-8859
 **Routes and extensions are ignored,** with a warning. So, without one, are the contents of the other elements, such as times, links, bounds and GPS accuracy. None of these is checked beyond being well-formed, so a bad date or a bad coordinate in a route goes unnoticed.
 
 ## What's proved, and what's tested
-These are proved, for the points and waypoints that were read:
-- A leg's distance and climb come only from within its segments, and a gap adds nothing to either. Its count of gaps is exact.
-- Whatever the missing elevations really were, a leg's climb is never more than they would have given. It's exactly that unless it's flagged incomplete, which it is just when a step within a segment lacks an elevation.
-- Every stop is within the tolerance of its waypoint, and stops are in the track's order. Every named waypoint has a stop if a track point is within the tolerance, and is listed as too far if none is.
-- Each leg measures the track from its stop to the next, and the legs' distances add up to the track from the first stop to the last.
+**Proved,** for any points and waypoints that were read, and any tolerance:
+- **Gaps.** The points of one `trkseg` are joined to each other, and to no earlier point. A leg's distance and climb come only from within its segments, and a gap adds nothing to either. Its count of gaps is exact.
+- **Climb.** Whatever the missing elevations really were, a leg's climb is never more than they would have given, and nor is the total. It's exactly that unless it's flagged incomplete, which it is just when a step within a segment lacks an elevation.
+- **Stops.** Each pass that comes within the tolerance of a named waypoint makes exactly one stop, at the first of its nearest points, and there are no other stops. They're in the track's order, and at one point in the file's order. Each bears its own waypoint's name, and is flagged as a repeat just if that waypoint came earlier.
+- **Waypoints.** If there's a card, every waypoint is on it or gets a warning. If there's a track, a waypoint gets a warning, with its own line and column, just if it has no name or no track point within the tolerance.
+- **Legs and the total.** Each leg measures the track from its stop to the next. The total is the sum of the legs, and keeps their marks. Its distance and gaps are those of the track from the first stop to the last, and the lengths that aren't counted are those before and after that.
+- **The card.** Each leg's row is between the lines with its two stops' names, and the total has a row too. A row ends with its climb, to the nearest meter or `unknown`, and exactly its own marks. Each mark's footnote is there.
+- **The command.** A file that the reader accepts gives a card just if it makes two stops or more, and otherwise exits with 3. The card is printed whole, or the exit code isn't 0. A file that the reader refuses gives no card, and exits with 1.
 
-The rest is only tested: reading and validating the file and locating its faults, the distance formula, picking out the named waypoints, choosing the nearest point of each pass, and putting the names, totals, marks and warnings into print. The tests include damaged files, a million-point track, and generated walks whose stops and legs are compared with a plain model. The ranges of coordinates and elevations are checked at run time, as they're read.
+**Where the proofs stop.** They start from what the reader returns, and take the distance between two points as the formula gives it. They end where a warning or an error is handed over to be printed. They say what the card holds, but not that it holds nothing else. They don't rule out a crash, or a run that never ends. The reader is proved to read each element up to its own end and no further, but not to read it correctly.
+
+**Only tested:**
+- Reading the file: its XML, names and numbers, which elevations are missing, which files are refused, and the lines and columns. The tests include generated files with a known fault, and damaged ones.
+- The distance formula, which is compared with another one.
+- The rest of the text: the title, the columns, the stops' numbers, "(again)", the kilometers, the "Not counted" notes, and the wording and order of warnings and errors.
+- All of it together. On generated walks, the whole output and the exit code are compared with a plain model's. The walks lie at the equator, in the Alps, across the 180th meridian and at the pole, with tolerances from 0 to 250 m. A script also runs a million-point track.
+
+**Checked at run time:** the ranges of coordinates and elevations, as they're read. So are the indexes and sums that aren't proved safe, and the program stops if one of those fails.
