@@ -49,6 +49,11 @@ test "waypoints at the same point keep their order" {
   expect matching.stops.map(stop => stop.waypoint) == [2, 0, 1]
 }
 
+test "waypoints on either side of one point are met in order, there and back" {
+  matching = match_waypoints(track([0, 500, 1000, 500, 0]), named([520, 480]), tolerance)
+  expect matching.stops.map(stop => stop.waypoint) == [1, 0, 0, 1]
+}
+
 test "a waypoint with no name is left off, even if it's on the track" {
   var waypoints = named([0, 500])
   waypoints[0].name = none
