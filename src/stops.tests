@@ -63,3 +63,48 @@ test "a waypoint with no name is left off, even if it's on the track" {
 
 expect distance_to_track(track([0, 500, 1000]), north(700)) == 200_000
 expect distance_to_track([], north(0)) is none
+
+// A walk of two straight stretches of 300 m, with a corner between them. It has a point at the
+// start, the corner and the end, and perhaps one more, 100 m before or after the corner.
+type Heading = Int where 0 <= it < 360
+type Turn = Int where -160 <= it <= 160  // Any sharper, and the end would be a pass of the start.
+type Repeats = Int where 1 <= it <= 3
+type ExtraPoint = no_extra | before_corner | after_corner
+type BentWalk { heading: Heading, turn: Turn, extra: ExtraPoint, repeats: Repeats }
+
+// The place that's `meters` along the walk from its corner.
+fn BentWalk.place(self, meters: Int) -> Position {
+  heading = F64(if meters < 0 { @heading } else { @heading + @turn }).to_radians()
+  degrees = F64(meters) / 111_195.080_2
+  Position(degrees * heading.cos(), degrees * heading.sin())
+}
+
+fn BentWalk.points(self) -> List<Point> {
+  marks: List<Int> = match @extra {
+    :no_extra => [-300, 0, 300]
+    :before_corner => [-300, -100, 0, 300]
+    :after_corner => [-300, 0, 100, 300]
+  }
+
+  marks.flat_map(meters => List.filled(@repeats, Point {
+    position: @place(meters),
+    elevation: none,
+    segment: 0,
+  }))
+}
+
+type Offset = Int where -45 <= it <= 45
+type NearPoint = start | corner | finish
+
+test "waypoints on the path are in the order that the walker meets them" (
+  walk: BentWalk,
+  near: NearPoint,
+  offsets: List<Offset>,
+) {
+  along = offsets.map(offset => (Int(near) - 1) * 300 + offset)
+  place_in_file = scan.Position { line: 1, column: 1 }
+  waypoints =
+    along.map(meters => Waypoint { name: "W", position: walk.place(meters), place_in_file })
+  route = match_waypoints(walk.points(), waypoints, tolerance).stops
+  expect route.map(stop => along[stop.waypoint]) == along.sorted()
+}
