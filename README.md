@@ -56,7 +56,7 @@ The whole file has to be well-formed XML 1.0 with namespaces, in UTF-8, ISO-8859
 **Proved,** for any points and waypoints that were read, and any tolerance:
 - **Gaps.** A leg's distance and climb come only from within its segments, and a gap adds nothing to either. Its count of gaps is exact.
 - **Climb.** Whatever the missing elevations really were, a leg's climb is never more than they would have given, and nor is the total. It's exactly that unless it's flagged incomplete, which it is just when a step within a segment lacks an elevation.
-- **Stops.** Each pass that comes within the tolerance of a named waypoint makes exactly one stop, at the first of its nearest points, and there are no other stops. They're in the track's order, and at one point in the file's order. Each bears its own waypoint's name, and is flagged as a repeat just if that waypoint came earlier.
+- **Stops.** Each pass that comes within the tolerance of a named waypoint makes exactly one stop, at the first of its nearest points, and there are no other stops. They're in the order of their track points. Each bears its own waypoint's name, and is flagged as a repeat just if that waypoint came earlier.
 - **Waypoints.** If there's a card, every waypoint is on it or gets a warning. If there's a track, a waypoint gets a warning, with its own line and column, just if it has no name or no track point within the tolerance.
 - **Legs and the total.** Each leg measures the track from its stop to the next. The total is the sum of the legs, and keeps their marks. Its distance and gaps are those of the track from the first stop to the last, and the lengths that aren't counted are those before and after that.
 - **The card.** Each leg's row is between the lines with its two stops' names, and the total has a row too. A row ends with its climb, to the nearest meter or `unknown`, and exactly its own marks. Each mark's footnote is there.
@@ -67,6 +67,7 @@ The whole file has to be well-formed XML 1.0 with namespaces, in UTF-8, ISO-8859
 **Only tested:**
 - Reading the file: its XML, names and numbers, that every segment and point is found, which elevations are missing, which files are refused, and the lines and columns. The tests include generated files with a known fault, and damaged ones.
 - The distance formula, which is compared with another one.
+- Which of two waypoints at the same track point the walker comes to first.
 - The rest of the text: the title, the columns, the stops' numbers, "(again)", the kilometers, the "Not counted" notes, and the wording and order of warnings and errors.
 - All of it together. On generated walks, the whole output and the exit code are compared with a plain model's. The walks lie at the equator, in the Alps, across the 180th meridian and at the pole, with tolerances from 0 to 250 m. A script also runs a million-point track.
 

@@ -29,3 +29,14 @@ pub fn distance(a: Position, b: Position) -> Millimeters {
   (2.0 * earth_radius_mm * half_chord.asin()).round().to_int(0)
     else panic("a distance on the Earth is finite")
 }
+
+// Returns how many millimeters past the middle of a step the place lies, in the step's direction.
+// It's negative before the middle, and 0 if the step has no length.
+pub fn along_step(place: Position, from: Position, to: Position) -> Int {
+  length = distance(from, to)
+  if length == 0 { return 0 }
+
+  (behind, ahead) = (distance(from, place), distance(place, to))
+  (behind - ahead).mul_div(behind + ahead, 2 * length, :floor)
+    else panic("the two distances differ by no more than the step's length")
+}

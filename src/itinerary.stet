@@ -137,7 +137,11 @@ fn why_left_off(waypoint: Waypoint, points: [Point], tolerance: Millimeters) -> 
 }
 
 fn legs_between(route: [Stop], points: [Point]) -> List<Measure> {
-  proved require route.size >= 2 and stops.in_walking_order(route)
+  proved require route.size >= 2
+  proved require every j in 0..route.size {
+    every i in 0..j { route[i].point <= route[j].point }
+  }
+
   proved require every stop in route { stop.point < points.size }
   claim result.size == route.size - 1
   claim every i, leg in result {

@@ -103,6 +103,32 @@ fn is_stop(away: [Int], at: Int, tolerance: Int) -> Bool {
     and away[at..=last].all(other => other >= away[at])
 }
 
+// How far the waypoint lies along the step into the point, plus how far along the next one that
+// moves. Both are steps of the point's own segment.
+fn Walk.progress(self, point: Int, waypoint: Int) -> Int {
+  var at = point
+  for segment in @segments {
+    if at >= segment.fixes.size {
+      at -= segment.fixes.size
+      continue
+    }
+
+    (marks, place) = (segment.fixes.map(fix => fix.mark), @waypoints[waypoint].mark)
+    here = marks[at]
+    next = marks[at..].first_where(mark => @region.millimeters(here, mark) > 0) else here
+    return @region.along(place, marks[max(at - 1, 0)], here) + @region.along(place, here, next)
+  }
+
+  panic("the point is in a segment")
+}
+
+// By the law of cosines, from the middle of the step.
+fn Region.along(self, place: Mark, from: Mark, to: Mark) -> Int {
+  length = @millimeters(from, to)
+  if length == 0 { return 0 }
+  (@millimeters(from, place).pow(2) - @millimeters(to, place).pow(2)).floor_div(2 * length)
+}
+
 type Figures { millimeters: Int = 0, decimeters: Int = 0, gaps: Int = -1, is_short: Bool = false }
 
 // The figures for the points `from..=to`, counted through the whole file.
@@ -219,7 +245,8 @@ fn Walk.expected(self) -> CommandResult {
     return CommandResult { exit_code: 3, stderr }
   }
 
-  CommandResult { stdout: @card(route.sorted(), point_count), stderr }
+  route.sort_by(((at, waypoint)) => (at, @progress(at, waypoint), waypoint))
+  CommandResult { stdout: @card(route, point_count), stderr }
 }
 
 test "the card, the warnings and the exit code match the model" (walk: Walk) with scenarios {

@@ -125,13 +125,34 @@ pub spec fn is_near(points: [Point], place: Position, tolerance: Int) -> Bool {
   any point in points { geo.distance(point.position, place) <= tolerance }
 }
 
-// Stops at the same point are in the order of their waypoints, so no stop can be listed twice.
-pub spec fn in_walking_order(stops: [Stop]) -> Bool {
+// Of two stops at one point, the walker comes first to the one with less progress. The steps into
+// and out of the point count equally, whatever their lengths, so this holds around a corner too.
+fn progress(stop: Stop, points: [Point], waypoints: [Waypoint]) -> Int {
+  (here, place) = (points[stop.point], waypoints[stop.waypoint].position)
+  var sum = 0
+  if points.get(stop.point - 1) is some(previous) and previous.segment == here.segment {
+    sum += geo.along_step(place, previous.position, here.position)
+  }
+
+  // A walker who stands still may record the same position many times.
+  moved = points[stop.point..].first_where(point => geo.distance(here.position, point.position) > 0)
+  if moved is some(next) and next.segment == here.segment {
+    sum += geo.along_step(place, here.position, next.position)
+  }
+
+  sum
+}
+
+// Stops that tie are in the order of their waypoints, so no stop can be listed twice.
+spec fn comes_before(a: Stop, b: Stop, points: [Point], waypoints: [Waypoint]) -> Bool {
+  if a.point != b.point { return a.point < b.point }
+  lead = progress(b, points, waypoints) - progress(a, points, waypoints)
+  lead > 0 or (lead == 0 and a.waypoint < b.waypoint)
+}
+
+spec fn in_walking_order(stops: [Stop], points: [Point], waypoints: [Waypoint]) -> Bool {
   every j in 0..stops.size {
-    every i in 0..j {
-      stops[i].point < stops[j].point
-        or (stops[i].point == stops[j].point and stops[i].waypoint < stops[j].waypoint)
-    }
+    every i in 0..j { comes_before(stops[i], stops[j], points, waypoints) }
   }
 }
 
@@ -148,7 +169,7 @@ pub spec fn is_route(
   waypoints: [Waypoint],
   tolerance: Int,
 ) -> Bool {
-  in_walking_order(stops)
+  in_walking_order(stops, points, waypoints)
     and (every stop in stops { belongs(stop, points, waypoints, tolerance) })
     and every stop: Stop {
       if belongs(stop, points, waypoints, tolerance) { stops.has(stop) }
@@ -211,7 +232,23 @@ pub fn match_waypoints(points: [Point], waypoints: [Waypoint], tolerance: Millim
     stops.append(added)
   }
 
-  stops.sort_by(stop => (stop.point, stop.waypoint))
+  stops.sort_by(stop => (stop.point, progress(stop, points, waypoints), stop.waypoint))
+  prove every j in 0..stops.size {
+    every i in 0..j { stops[i] != stops[j] }
+  }
+
+  prove every j in 0..stops.size {
+    every i in 0..j { stops[i].point <= stops[j].point }
+  }
+
+  prove every j in 0..stops.size {
+    every i in 0..j {
+      stops[i].point < stops[j].point
+        or progress(stops[i], points, waypoints) <= progress(stops[j], points, waypoints)
+    }
+  }
+
+  prove in_walking_order(stops, points, waypoints)
   Matching { stops, left_off }
 }
 

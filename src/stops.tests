@@ -44,14 +44,34 @@ test "an out-and-back walk passes its stops in both directions" {
   expect matching.left_off == [1]
 }
 
-test "waypoints at the same point keep their order" {
-  matching = match_waypoints(track([0, 500]), named([520, 480, 0]), tolerance)
-  expect matching.stops.map(stop => stop.waypoint) == [2, 0, 1]
+test "waypoints at the same place keep the file's order" {
+  matching = match_waypoints(track([0, 500]), named([520, 480, 520, 0]), tolerance)
+  expect matching.stops.map(stop => stop.waypoint) == [3, 1, 0, 2]
+}
+
+test "a jump across a gap doesn't say which way the walker was going" {
+  var points = track([9000, 0, 500, -9000])
+  for edit point in points[1..] { point.segment = 1 }
+  points[3].segment = 2
+  matching = match_waypoints(points, named([520, 480, 20, -20]), tolerance)
+  expect matching.stops.map(stop => stop.waypoint) == [3, 2, 1, 0]
+
+  for index, edit point in points { point.segment = index }
+  expect match_waypoints(points, named([20, -20, 10]), tolerance).stops.map(stop => stop.waypoint)
+    == [0, 1, 2]
 }
 
 test "waypoints on either side of one point are met in order, there and back" {
   matching = match_waypoints(track([0, 500, 1000, 500, 0]), named([520, 480]), tolerance)
   expect matching.stops.map(stop => stop.waypoint) == [1, 0, 0, 1]
+}
+
+test "a change of longitude at the pole isn't a move" {
+  var points = track([0, 0, 0]), waypoints = named([0, 0])
+  (points[0].position, points[1].position) = (Position(90.0, 10.0), Position(90.0, 20.0))
+  points[2].position = Position(89.99, 0.0)
+  (waypoints[0].position, waypoints[1].position) = (Position(89.9997, 0.0), Position(90.0, 0.0))
+  expect match_waypoints(points, waypoints, tolerance).stops.map(stop => stop.waypoint) == [1, 0]
 }
 
 test "a waypoint with no name is left off, even if it's on the track" {
