@@ -26,3 +26,15 @@ awk -v header="$header" 'BEGIN {
 }' | "$PROGRAM" - 2> err || code=$?
 [ "$code" = 1 ]
 grep -q 'error: the file ends before the <a> on line 2 is closed' err
+
+# Half a million elements in a namespace whose name is 2 MB long.
+awk -v header="$header" 'BEGIN {
+  printf "%s<extensions><a xmlns=\"", header
+  for (i = 0; i < 200000; i++) printf "0123456789"
+  printf "\">"
+  for (i = 0; i < 500000; i++) printf "<b/>"
+  printf "</a></extensions></gpx>"
+}' > namespace.gpx
+code=0
+(ulimit -t 10; exec "$PROGRAM" namespace.gpx) 2> err || code=$?
+[ "$code" = 3 ] || { echo "a long namespace gave exit code $code"; exit 1; }
