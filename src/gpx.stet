@@ -93,7 +93,7 @@ fn Parser.check_root(self, root: Element) {
     fail @reader.error_at(version.value_at, "only GPX 1.1 is supported, not \"{version.value}\"")
   }
 
-  if root.namespace != gpx_namespace {
+  if not @reader.is_named(root.namespace, gpx_namespace) {
     fail @reader.error_at(
       root.at,
       "<{root.name}> has to be in the namespace {gpx_namespace} (xmlns)",
@@ -302,7 +302,7 @@ fn Parser.next_child(edit self, edit children: Children) -> Element? {
 fn Parser.check_child(edit self, edit children: Children, child: Element) {
   parent = children.parent.name
   allowed = allowed_children(children.parent)
-  if child.namespace != gpx_namespace {
+  if not @reader.is_named(child.namespace, gpx_namespace) {
     fail @reader.error_at(
       child.at,
       "<{child.name}> isn't in GPX's namespace, so it belongs in <extensions>",

@@ -6,10 +6,13 @@ import ./xml_tokens { Attribute, StartTag }
 
 const xml_namespace = "http://www.w3.org/XML/1998/namespace"
 
+// Stands for a namespace's name, which may be far too long to copy for each element that's in it.
+pub type Namespace = distinct Int
+
 pub data Element {
   name: Str,  // as it's written, with any prefix
   local_name: Str,
-  namespace: Text,  // empty if it has none
+  namespace: Namespace,  // Its name is empty if the element has none.
   attributes: List<Attribute>,
   at: Size,
 }
@@ -27,18 +30,24 @@ type OpenElement { name: Str, at: Size, declared_prefixes: List<Text>, is_self_c
 pub type Reader {
   input: Scanner,
   open: List<OpenElement> = [],
+  namespaces: Map<Text, Namespace> = Map(),  // by their names
 
   // The namespaces of each prefix, innermost last. The default namespace has the prefix "".
-  bindings: Map<Text, List<Text>>,
+  bindings: Map<Text, List<Namespace>> = Map(),
 }
 
 // `text` comes from `xml_text.decode`. Call `read_root`, read up to its end, and call `finish`.
 pub fn Reader.new(text: Str) -> Reader {
   claim result.depth() == 0
 
-  var bindings = Map<Text, List<Text>>()
-  bindings["xml"] = [xml_namespace]
-  Reader { input: scan.new(text), bindings }
+  var reader = Reader { input: scan.new(text) }
+  reader.bind("", "")
+  reader.bind("xml", xml_namespace)
+  reader
+}
+
+pub fn Reader.is_named(self, namespace: Namespace, name: Str) -> Bool {
+  @namespaces.get(name) == namespace
 }
 
 // How many elements are open.
@@ -152,11 +161,17 @@ fn Reader.declare_namespaces(edit self, attributes: [Attribute]) -> List<Text> {
       fail @error_at(attribute.value_at, "{attribute.name} can't be empty")
     }
 
-    @bindings.get_or_insert(prefix, []).push(attribute.value)
+    @bind(prefix, attribute.value)
     declared.push(prefix)
   }
 
   declared
+}
+
+fn Reader.bind(edit self, prefix: Str, name: Str) {
+  unused = Namespace(@namespaces.size)
+  namespace = @namespaces.get_or_insert(name, unused)
+  @bindings.get_or_insert(prefix, []).push(namespace)
 }
 
 // Returns a name's prefix, which may be empty, and its local part.
@@ -172,22 +187,18 @@ fn Reader.split_name(self, name: Str, at: Size) -> (Str, Str) {
   (prefix, local)
 }
 
-fn Reader.namespace_of(self, prefix: Str, at: Size) -> Text {
-  if @bindings.get(prefix)?.last() is some(namespace) { return namespace }
-  if prefix != "" {
-    fail @error_at(at, "the prefix {prefix} isn't declared by an xmlns:{prefix}")
-  }
-
-  ""
+fn Reader.namespace_of(self, prefix: Str, at: Size) -> Namespace {
+  @bindings.get(prefix)?.last()
+    else fail @error_at(at, "the prefix {prefix} isn't declared by an xmlns:{prefix}")
 }
 
 // Two prefixes can stand for one namespace, so it isn't enough to compare names as they're written.
 fn Reader.check_distinct(self, attributes: [Attribute]) {
-  var seen = Set<(Text, Text)>()
+  var seen = Set<(Namespace?, Text)>()
   for attribute in attributes {
     (prefix, local) = @split_name(attribute.name, attribute.name_at)
-    key: (Text, Text) = if prefix is "" | "xmlns" {
-      ("", attribute.name)
+    key: (Namespace?, Text) = if prefix is "" | "xmlns" {
+      (none, attribute.name)
     } else {
       (@namespace_of(prefix, attribute.name_at), local)
     }

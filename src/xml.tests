@@ -1,12 +1,17 @@
+fn Reader.full_name(self, element: Element) -> Text {
+  names = @namespaces.keys().filter(name => @is_named(element.namespace, name))
+  "{names.join(" or ")}:{element.local_name}"
+}
+
 // Shows each element as `namespace:name(content)`, or gives the error.
 fn outline(text: Str) -> Text {
   {
     var reader = Reader(text)
     root = reader.read_root()
-    var shown = "{root.namespace}:{root.local_name}("
+    var shown = "{reader.full_name(root)}("
     while not reader.open.is_empty() {
       match reader.next() {
-        :start(element) => shown.add("{element.namespace}:{element.local_name}(")
+        :start(element) => shown.add("{reader.full_name(element)}(")
         :text(content, _) => shown.add(content)
         :end => shown.add(")")
       }
