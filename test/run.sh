@@ -43,6 +43,12 @@ expect_text err 'no such file or folder'
 if [ -c /dev/full ]; then
   expect_exit 2 sh -c '"$PROGRAM" walk.gpx > /dev/full'
   expect_text err 'the card is incomplete'
+
+  # A waypoint is left off, and there's nowhere to say so.
+  sed 's|<trk>|<wpt lat="5" lon="5"><name>Far</name></wpt>&|' walk.gpx > far.gpx
+  expect_exit 2 sh -c '"$PROGRAM" far.gpx 2> /dev/full'
+  [ ! -s out ]
+  expect_exit 0 sh -c '"$PROGRAM" walk.gpx 2> /dev/full'
 fi
 
 expect_exit 0 "$PROGRAM" --help
