@@ -45,7 +45,9 @@ fn main() -> u8 {
   claim after print_card(_) returned _ { result == 0 }
 
   // If there's a track, every waypoint that's left off is reported, even if there's then no card.
+  // There's only a card once those reports have been written.
   claim after gpx.parse(_) returned _ { print_warnings called }
+  claim before print_card(_) { print_warnings returned _ }
   claim before print_warnings(_, warnings) {
     any cli.read<Options>(_, _, _, _, _) returned options {
       any gpx.parse(_) returned document {
@@ -100,7 +102,9 @@ spec fn are_all_warnings(warnings: [gpx.Warning], document: gpx.Document, tolera
 }
 
 fn print_warnings(file_name: Str, warnings: [gpx.Warning]) {
-  claim every warning in warnings { print_located(place: warning.place_in_file) called }
+  claim if succeeds {
+    every warning in warnings { print_located(place: warning.place_in_file) returned _ }
+  }
 
   for warning in warnings.sorted_by(w => (w.place_in_file.line, w.place_in_file.column)) {
     print_located(file_name, warning.place_in_file, "warning: {warning.message}")
@@ -108,5 +112,7 @@ fn print_warnings(file_name: Str, warnings: [gpx.Warning]) {
 }
 
 fn print_located(file_name: Str, place: scan.Position, message: Str) {
+  claim if succeeds { Stderr.write returned :done }
+
   Log.line(unquoted_line("{file_name}:{place.line}:{place.column}: {message}"))
 }
