@@ -13,6 +13,7 @@
 
 ## Other rules
 - A waypoint with no name, or a blank one, isn't a stop. It's reported and left off the card.
+- If a warning can't be written, no card is printed.
 - A file with no track points gets one message that says so, and no warning for each waypoint.
 - Waypoints that match the same track point are in the order that the walker comes to them, going by the steps into and out of that point within its segment. If that doesn't tell them apart, they keep the file's order. The leg between them is 0.00 km.
 - A pause in the recording doesn't end a pass, so a hut where one segment ends and the next begins is one stop.

@@ -34,7 +34,7 @@ Only the card goes to standard output. Warnings and errors go to standard error,
 |-|-|
 | 0 | The card was printed, perhaps with warnings. |
 | 1 | The file is malformed, invalid or of an unsupported kind. The first fault is reported. |
-| 2 | The command line is wrong, the file can't be read, or the card can't be written. |
+| 2 | The command line is wrong, the file can't be read, or the card or its warnings can't be written. |
 | 3 | The file is valid, but has no track or makes fewer than two stops. |
 
 ## How it measures
@@ -60,9 +60,9 @@ The whole file has to be well-formed XML 1.0 with namespaces, in UTF-8, ISO-8859
 - **Waypoints.** If there's a card, every waypoint is on it or gets a warning. If there's a track, a waypoint gets a warning, with its own line and column, just if it has no name or no track point within the tolerance.
 - **Legs and the total.** Each leg measures the track from its stop to the next. The total is the sum of the legs, and keeps their marks. Its distance and gaps are those of the track from the first stop to the last, and the lengths that aren't counted are those before and after that.
 - **The card.** Each leg's row is between the lines with its two stops' names, and the total has a row too. A row ends with its climb, to the nearest meter or `unknown`, and exactly its own marks. Each mark's footnote is there.
-- **The command.** A file that the reader accepts gives a card just if it makes two stops or more, and otherwise exits with 3. The card is printed whole, or the exit code isn't 0. A file that the reader refuses gives no card, and exits with 1.
+- **The command.** A file that the reader accepts gives a card just if it makes two stops or more, and otherwise exits with 3. The card is printed whole, or the exit code isn't 0. It's only printed once a line has been written for every warning, and if that fails the exit code is 2. A file that the reader refuses gives no card, and exits with 1.
 
-**Where the proofs stop.** They start from what the reader returns, and take the distance between two points as the formula gives it. They end where a warning or an error is handed over to be printed. They say what the card holds, but not that it holds nothing else. They don't rule out a crash, or a run that never ends. Just two things are proved inside the reader: that it reads each element up to its own end and no further, and that as it reads a `trkseg`, it joins those points to each other and to no earlier point.
+**Where the proofs stop.** They start from what the reader returns, and take the distance between two points as the formula gives it. They don't cover what the line for a warning or an error says. They say what the card holds, but not that it holds nothing else. They don't rule out a crash, or a run that never ends. Just two things are proved inside the reader: that it reads each element up to its own end and no further, and that as it reads a `trkseg`, it joins those points to each other and to no earlier point.
 
 **Only tested:**
 - Reading the file: its XML, names and numbers, that every segment and point is found, which elevations are missing, which files are refused, and the lines and columns. The tests include generated files with a known fault, and damaged ones.

@@ -41,7 +41,10 @@ fn main() -> u8 {
   claim after io.reader_or_stdin(_) returned _ { io.Reader.read_all called }
   claim after io.Reader.read_all(_, _) returned _ { gpx.parse called }
   claim after gpx.parse(_) returned _ { itinerary.plan called }
-  claim after itinerary.plan(_, _, _) returned _ { print_card called }
+  claim after itinerary.plan(_, _, _) returned _ {
+    print_card called or (print_warnings failed _ and result == io_failed)
+  }
+
   claim after print_card(_) returned _ { result == 0 }
 
   // If there's a track, every waypoint that's left off is reported, even if there's then no card.
@@ -69,18 +72,20 @@ fn main() -> u8 {
   }
 
   document = gpx.parse(file) catch e {
-    print_located(name, scan.Position { line: e.line, column: e.column }, "error: {e.message}")
+    place = scan.Position { line: e.line, column: e.column }
+    print_located(name, place, "error: {e.message}") catch _ {}  // The exit code still tells.
     return invalid_file
   }
 
   var warnings = copy document.warnings
   planned = itinerary.plan(document, options.tolerance * 1000, edit warnings) catch e {
-    print_warnings(name, warnings)
+    print_warnings(name, warnings) catch _ {}  // There's no card to mislead anyone.
     message = "{name}: the file is valid, but there's no card, because {e.reason}"
     return io.report(no_card, "{unquoted_line(message)}")
   }
 
-  print_warnings(name, warnings)
+  // Without its warnings, a card that lacks a stop would look complete.
+  print_warnings(name, warnings) catch _ { return io_failed }
   print_card(planned) catch e {
     return io.report(io_failed, "trailcard: the card is incomplete: {e}")
   }
@@ -104,6 +109,8 @@ spec fn are_all_warnings(warnings: [gpx.Warning], document: gpx.Document, tolera
 fn print_warnings(file_name: Str, warnings: [gpx.Warning]) {
   claim if succeeds {
     every warning in warnings { print_located(place: warning.place_in_file) returned _ }
+  } else {
+    print_located failed _
   }
 
   for warning in warnings.sorted_by(w => (w.place_in_file.line, w.place_in_file.column)) {
@@ -111,8 +118,11 @@ fn print_warnings(file_name: Str, warnings: [gpx.Warning]) {
   }
 }
 
-fn print_located(file_name: Str, place: scan.Position, message: Str) {
-  claim if succeeds { Stderr.write returned :done }
+type StderrFailed {}
 
-  Log.line(unquoted_line("{file_name}:{place.line}:{place.column}: {message}"))
+fn print_located(file_name: Str, place: scan.Position, message: Str) {
+  claim if succeeds { Stderr.write returned :done } else { Stderr.write returned :failed(_) }
+
+  line = unquoted_line("{file_name}:{place.line}:{place.column}: {message}")
+  if Stderr.write("{line}\n") is not :done { fail StderrFailed {} }
 }
