@@ -52,6 +52,8 @@ test "faults in names and attributes are located" {
   expect outline("<a p:x=''/>") == "1:4: the prefix p isn't declared by an xmlns:p"
   expect outline("<a xmlns:p=''/>") == "1:13: xmlns:p can't be empty"
   expect outline("<a xmlns:xml='N'/>") == "1:4: xmlns:xml redefines a reserved name"
+  expect outline("<a xmlns:p='http://www.w3.org/2000/xmlns/'/>")
+    == "1:4: xmlns:p redefines a reserved name"
 
   name = each(":a", "a:", "a:1", "a:b:c")
   expect outline("<{name}/>") == "1:1: {name} isn't a valid prefix:name"
