@@ -59,6 +59,17 @@ test "faults in names and attributes are located" {
   expect outline("<{name}/>") == "1:1: {name} isn't a valid prefix:name"
 }
 
+// The list is from section 3 of Namespaces in XML 1.0.
+test "a declaration is accepted just if XML allows that prefix with that namespace" {
+  xml = "http://www.w3.org/XML/1998/namespace"
+  allowed: [(Str, Str)] = [("xmlns", ""), ("xmlns", "N"), ("xmlns:p", "N"), ("xmlns:xml", xml)]
+
+  attribute = each("xmlns", "xmlns:p", "xmlns:xml", "xmlns:xmlns")
+  namespace = each("", "N", xml, "http://www.w3.org/2000/xmlns/")
+  is_accepted = outline("<a {attribute}='{namespace}'/>").ends_with(":a()")
+  expect is_accepted == allowed.has((attribute, namespace))
+}
+
 test "an element of any depth can be skipped" {
   text = "<a><b>{"<c>".repeat(20_000)}{"</c>".repeat(20_000)}</b><d/></a>"
   var reader = Reader(text)
