@@ -5,6 +5,7 @@ import ./xml_text { whitespace }
 import ./xml_tokens { Attribute, StartTag }
 
 const xml_namespace = "http://www.w3.org/XML/1998/namespace"
+const xmlns_namespace = "http://www.w3.org/2000/xmlns/"
 
 // Stands for a namespace's name, which may be far too long to copy for each element that's in it.
 pub type Namespace = distinct Int
@@ -153,7 +154,9 @@ fn Reader.declare_namespaces(edit self, attributes: [Attribute]) -> List<Text> {
       else => continue
     }
 
-    if prefix == "xmlns" or (prefix == "xml") != (attribute.value == xml_namespace) {
+    if prefix == "xmlns"
+        or attribute.value == xmlns_namespace
+        or (prefix == "xml") != (attribute.value == xml_namespace) {
       fail @error_at(attribute.name_at, "{attribute.name} redefines a reserved name")
     }
 
