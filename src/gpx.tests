@@ -110,6 +110,11 @@ test "each element that's read refuses an unknown attribute" {
   expect error_in_body("{parents}<{name}\n id='1'>") == "3:2: <{name}> can't have the attribute id"
 }
 
+test "GPX's own prefix doesn't hide an attribute from the checks" {
+  expect error_in_body("<wpt lat='1' lon='2' g:lat='99' xmlns:g='{gpx_namespace}'/>")
+    == "2:22: <wpt> can't have the attribute g:lat"
+}
+
 test "any run of whitespace in a name is one space" {
   waypoints =
     document("<wpt lat='1' lon='2'><name>a&#13;\tb\u{a0}\u{2028}c\u{85}</name></wpt>").waypoints
