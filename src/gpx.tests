@@ -115,6 +115,28 @@ test "GPX's own prefix doesn't hide an attribute from the checks" {
     == "2:22: <wpt> can't have the attribute g:lat"
 }
 
+test "an extra attribute is let through just if it's in another schema's namespace" {
+  (before, after) = each(
+    ("<metadata", "/>"),
+    ("<wpt lat='1' lon='2'", "/>"),
+    ("<trk", "/>"),
+    ("<trk><name", "/></trk>"),
+    ("<trk><trkseg", "/></trk>"),
+    ("<trk><trkseg><trkpt lat='1' lon='2'", "/></trkseg></trk>"),
+    ("<wpt lat='1' lon='2'><ele", ">1</ele></wpt>"),
+  )
+  (prefix, name) = (each("p", "gpx", "xsi"), each("lat", "id", "xmlns"))
+  namespace = each(gpx_namespace, "http://www.w3.org/2001/XMLSchema-instance", "urn:app")
+  declaration = "xmlns:{prefix}='{namespace}'"
+  (outer, inner): (Str, Str) = each((declaration, ""), ("", declaration))
+  file = "{header.trim_suffix(">")} {outer}>{before}\n{prefix}:{name}='1' {inner}{after}</gpx>"
+  if namespace == gpx_namespace {
+    expect error_in(file).starts_with("2:1: ")
+  } else {
+    expect error_in(file) == "no error"
+  }
+}
+
 test "any run of whitespace in a name is one space" {
   waypoints =
     document("<wpt lat='1' lon='2'><name>a&#13;\tb\u{a0}\u{2028}c\u{85}</name></wpt>").waypoints
