@@ -48,7 +48,7 @@ Every waypoint is compared with every point. A million points take about 1.5 s a
 ## What's read, and what's left out
 The whole file has to be well-formed XML 1.0 with namespaces, in UTF-8, ISO-8859-1 or US-ASCII. **A DOCTYPE, any other encoding (including UTF-16) and GPX 1.0 are refused.**
 
-`gpx`, `metadata`, `wpt`, `trk`, `trkseg` and `trkpt` are checked for their attributes, and for unknown or repeated children. `lat`, `lon`, `ele` and `name` are read and checked. Children that are out of the schema's order only get a warning.
+`gpx`, `metadata`, `wpt`, `trk`, `trkseg` and `trkpt` are checked for their attributes, and for unknown or repeated children. `lat`, `lon`, `ele` and `name` are read and checked. Children that are out of the schema's order only get a warning. Attributes in another namespace, such as `xsi:schemaLocation`, are ignored.
 
 **Routes and extensions are ignored,** with a warning. So, without one, are the contents of the other elements, such as times, links, bounds and GPS accuracy. None of these is checked beyond being well-formed, so a bad date or a bad coordinate in a route goes unnoticed.
 

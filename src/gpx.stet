@@ -263,11 +263,18 @@ fn Parser.required_attribute(self, element: Element, name: Str) -> read Attribut
     else fail @reader.error_at(element.at, "<{element.name}> has no {name} attribute")
 }
 
-// Attributes with a prefix, such as xsi:schemaLocation, belong to other schemas.
+// Attributes of other schemas, such as xsi:schemaLocation, are let through. Call this before
+// reading the element's content.
 fn Parser.check_attributes(self, element: Element, allowed: [Str]) {
   for attribute in element.attributes {
     name = attribute.name
-    if name != "xmlns" and not name.has(':') and not allowed.has(name) {
+    is_allowed = match name.cut(':') {
+      ("xmlns", _) => true
+      (_, none) => allowed.has(name)
+      (prefix, some(_)) => @reader.namespace_of(prefix, attribute.name_at) != element.namespace
+    }
+
+    if not is_allowed {
       fail @reader.error_at(attribute.name_at, "<{element.name}> can't have the attribute {name}")
     }
   }

@@ -190,7 +190,8 @@ fn Reader.split_name(self, name: Str, at: Size) -> (Str, Str) {
   (prefix, local)
 }
 
-fn Reader.namespace_of(self, prefix: Str, at: Size) -> Namespace {
+// What the prefix stands for in the innermost open element.
+pub fn Reader.namespace_of(self, prefix: Str, at: Size) -> Namespace {
   @bindings.get(prefix)?.last()
     else fail @error_at(at, "the prefix {prefix} isn't declared by an xmlns:{prefix}")
 }
