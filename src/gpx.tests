@@ -96,6 +96,13 @@ test "what the schema doesn't allow is located" {
     == "3:16: </extensions> doesn't match the <a> on line 3"
 }
 
+test "only XML's whitespace can come between elements" {
+  expect error_in_waypoint(" \t\r\n&#13;&#32;") == "no error"
+
+  invisible = each("\u{85}", "\u{a0}", "\u{2003}", "\u{2028}", "\u{200b}", "\u{feff}", "&#160;")
+  expect error_in_waypoint("  {invisible}") == "3:3: <wpt> can't hold text"
+}
+
 test "each element that's read refuses an unknown attribute" {
   expect error_in("{header.trim_suffix(">")}\n id='1'/>")
     == "2:2: <gpx> can't have the attribute id"
