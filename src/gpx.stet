@@ -294,7 +294,7 @@ fn Parser.next_child(edit self, edit children: Children) -> Element? {
   loop {
     match take @reader.next() {
       :end => return none
-      :text(content, at) => if not content.is_blank() {
+      :text(content, at) => if not content.trim_chars(xml_text.whitespace).is_empty() {
         start = @text.bytes.skip(at, xml_text.whitespace)
         fail @reader.error_at(start, "<{children.parent.name}> can't hold text")
       }
