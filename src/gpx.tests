@@ -150,6 +150,13 @@ test "any run of whitespace in a name is one space" {
   expect waypoints[0].name == "a b c"
 }
 
+test "a name of zero-width characters is blank, but a word keeps its own" {
+  blank = "<name>{each("\u{200b}", "\u{feff}", "\u{2060} \u{200d}")}</name>"
+  read_in = document("<metadata>{blank}</metadata><wpt lat='1' lon='2'>{blank}</wpt>")
+  expect read_in.title is none and read_in.waypoints[0].name is none
+  expect document("<trk><name>a\u{200c}b</name></trk>").title == "a\u{200c}b"
+}
+
 const ridge: [u8] = embed "../examples/ridge.gpx"
 
 test "a file that's cut short anywhere is refused" {
