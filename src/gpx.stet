@@ -224,7 +224,7 @@ fn Parser.read_name(edit self, element: Element) -> Text? {
   claim if succeeds { @reader.depth() == old @reader.depth() - 1 }
 
   name = unicode.words(@read_text(element)).join(" ")
-  if name.is_empty() { none } else { name }
+  if name.is_blank() { none } else { name }
 }
 
 fn Parser.read_text(edit self, element: Element) -> Text {
