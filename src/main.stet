@@ -108,7 +108,9 @@ spec fn are_all_warnings(warnings: [gpx.Warning], document: gpx.Document, tolera
 
 fn print_warnings(file_name: Str, warnings: [gpx.Warning]) {
   claim if succeeds {
-    every warning in warnings { print_located(place: warning.place_in_file) returned _ }
+    every warning in warnings {
+      print_located(file_name, warning.place_in_file, "warning: {warning.message}") returned _
+    }
   } else {
     print_located failed _
   }

@@ -72,6 +72,17 @@ test "a valid file that makes no card says why" with scenarios {
   })
 }
 
+test "two warnings about one place are both given" with scenarios {
+  track = "<trk><trkseg><trkpt lat='0' lon='0'/></trkseg></trk>"
+  with_tool(() => {
+    expect run_command("-", input: "{header}{track}\n<wpt lat='0' lon='0'/></gpx>").stderr
+      .starts_with(
+        "<stdin>:2:1: warning: GPX 1.1 puts <wpt> before <trk>\n"
+          + "<stdin>:2:1: warning: a waypoint has no name, so it's left off the card\n"
+      )
+  })
+}
+
 test "a missing file or a wrong command line exits with 2" with scenarios {
   with_tool(() => {
     expect run_command("x")
