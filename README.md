@@ -33,9 +33,10 @@ Only the card goes to standard output. Warnings and errors go to standard error,
 | Exit code | Meaning |
 |-|-|
 | 0 | The card was printed, perhaps with warnings. |
-| 1 | The file is malformed, invalid or of an unsupported kind. The first fault is reported. |
+| 1 | The file is malformed, invalid or of an unsupported kind. One fault is reported: the first, except that faults in the encoding, and characters that XML forbids, are looked for before any other. |
 | 2 | The command line is wrong, the file can't be read, or the card or its warnings can't be written. |
 | 3 | The file is valid, but has no track or makes fewer than two stops. |
+| 141 | The card was sent to a pipe that nobody was reading any more. |
 
 ## How it measures
 - **Distance** is the haversine distance on a sphere of radius 6,371.0088 km, which is within about 0.6% of the distance on the real Earth. Slope isn't added.
@@ -43,14 +44,14 @@ Only the card goes to standard output. Warnings and errors go to standard error,
 - **Gaps** lie between segments, and between tracks. Both are walked in the file's order.
 - **A stop** is the nearest track point, each time that the track comes within the tolerance (50 m by default) of a named waypoint. The track has to go more than twice that far away before it can make another stop there. Waypoints are matched to points, and not to the lines between them, so a sparse track may need a larger tolerance.
 
-Every waypoint is compared with every point. A million points take about 1.5 s and 270 MB to read, and another second for each 40 waypoints.
+Every waypoint is compared with every point. A million points take about 1.5 s and 270 MB to read, and another second for each 40 waypoints, or for each 20 that are too far from the track.
 
 ## What's read, and what's left out
 The whole file has to be well-formed XML 1.0 with namespaces, in UTF-8, ISO-8859-1 or US-ASCII. **A DOCTYPE, any other encoding (including UTF-16) and GPX 1.0 are refused.**
 
 `gpx`, `metadata`, `wpt`, `trk`, `trkseg` and `trkpt` are checked for their attributes, and for unknown or repeated children. `lat`, `lon`, `ele` and `name` are read and checked. Children that are out of the schema's order only get a warning. Attributes in another namespace, such as `xsi:schemaLocation`, are ignored.
 
-**Routes and extensions are ignored,** with a warning. So, without one, are the contents of the other elements, such as times, links, bounds and GPS accuracy. None of these is checked beyond being well-formed, so a bad date or a bad coordinate in a route goes unnoticed.
+**Routes and extensions are ignored,** with a warning. So, without one, are the contents of the other elements, such as times, links, bounds and GPS accuracy. None of these is checked beyond being well-formed, so a bad date, or a bad coordinate in a route or in the bounds, goes unnoticed.
 
 ## What's proved, and what's tested
 **Proved,** for any points and waypoints that were read, and any tolerance:
@@ -60,7 +61,7 @@ The whole file has to be well-formed XML 1.0 with namespaces, in UTF-8, ISO-8859
 - **Waypoints.** If there's a card, every waypoint is on it or gets a warning. If there's a track, a waypoint gets a warning, with its own line and column, just if it has no name or no track point within the tolerance.
 - **Legs and the total.** Each leg measures the track from its stop to the next. The total is the sum of the legs, and keeps their marks. Its distance and gaps are those of the track from the first stop to the last, and the lengths that aren't counted are those before and after that.
 - **The card.** Each leg's row is between the lines with its two stops' names, and the total has a row too. A row ends with its climb, to the nearest meter or `unknown`, and exactly its own marks. Each mark's footnote is there.
-- **The command.** A file that the reader accepts gives a card just if it makes two stops or more, and otherwise exits with 3. The card is printed whole, or the exit code isn't 0. It's only printed once a line has been written for every warning, and if that fails the exit code is 2. A file that the reader refuses gives no card, and exits with 1.
+- **The command.** A file that the reader accepts gives a card just if it makes two stops or more, and otherwise exits with 3. The card is printed whole, or the exit code isn't 0. It's only printed once every warning's write to standard error has succeeded, and if one fails the exit code is 2. A file that the reader refuses gives no card, and exits with 1.
 
 **Where the proofs stop.** They start from what the reader returns, and take the distance between two points as the formula gives it. They don't cover what the line for a warning or an error says. They say what the card holds, but not that it holds nothing else. They don't rule out a crash, or a run that never ends. Just two things are proved inside the reader: that it reads each element up to its own end and no further, and that as it reads a `trkseg`, it joins those points to each other and to no earlier point.
 
@@ -69,6 +70,6 @@ The whole file has to be well-formed XML 1.0 with namespaces, in UTF-8, ISO-8859
 - The distance formula, which is compared with another one.
 - Which of two waypoints at the same track point the walker comes to first.
 - The rest of the text: the title, the columns, the stops' numbers, "(again)", the kilometers, the "Not counted" notes, and the wording and order of warnings and errors.
-- All of it together. On generated walks, the whole output and the exit code are compared with a plain model's. The walks lie at the equator, in the Alps, across the 180th meridian and at the pole, with tolerances from 0 to 250 m. A script also runs a million-point track.
+- All of it together. On generated walks, the whole output and the exit code are compared with a plain model's. The walks lie at the equator, in the Alps, across the 180th meridian and at the pole, with tolerances from 0 to 250 m. Scripts also run a million-point track, and files with very long names, which have to be read in a few seconds.
 
 **Checked at run time:** the ranges of coordinates and elevations, as they're read. So are the indexes and sums that aren't proved safe, and the program stops if one of those fails.
