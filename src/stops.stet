@@ -233,6 +233,8 @@ pub fn match_waypoints(points: [Point], waypoints: [Waypoint], tolerance: Millim
   }
 
   stops.sort_by(stop => (stop.point, progress(stop, points, waypoints), stop.waypoint))
+
+  // The stops are still distinct, and the order follows from the key, one part at a time.
   prove every j in 0..stops.size {
     every i in 0..j { stops[i] != stops[j] }
   }
