@@ -99,3 +99,86 @@ test "a reader that goes away ends the tool with 141" with scenarios {
     expect process.wait_for_exit(1m) == 141
   })
 }
+
+// The body begins on line 3.
+fn run_on(body: Str) -> CommandResult {
+  run_command("-", input: "<?xml version=\"1.0\" encoding=\"UTF-8\"?>\n{header}\n{body}\n</gpx>\n")
+}
+
+// A track along the equator. Its points are 0.01 degrees apart, each on a line of its own.
+fn track_through(elevations: [Str]) -> Text {
+  var track = "<trk>\n<trkseg>\n"
+  for i, elevation in elevations {
+    track += "<trkpt lat='0' lon='0.{i.zero_pad(2)}'><ele>{elevation}</ele></trkpt>\n"
+  }
+
+  track + "</trkseg>\n</trk>"
+}
+
+const gate_and_cairn = "<wpt lat='0' lon='0.00'><name>Gate</name></wpt>\n"
+  + "<wpt lat='0' lon='0.02'><name>Cairn</name></wpt>\n"
+
+const no_data_warning = "warning: elevations of -9999 and -32768 are taken as missing\n"
+
+test "a no-data elevation adds no climb, and marks its leg" with scenarios {
+  stdout = """
+    Trail card
+    ==========
+
+             Distance     Climb
+      1. Gate
+      |       2.22 km      60 m  CLIMB INCOMPLETE
+      2. Cairn
+    ---------------------------
+    Total     2.22 km      60 m  CLIMB INCOMPLETE
+
+    CLIMB INCOMPLETE: some elevations are missing. The figure comes from
+      the known ones alone, so the real climb may be more.
+
+    """
+  track = track_through(["100", each("-9999", "-32768"), "160"])
+  with_tool(() => {
+    expect run_on(gate_and_cairn + track)
+      == CommandResult { stdout, stderr: "<stdin>:8:27: {no_data_warning}" }
+  })
+}
+
+test "a waypoint's no-data elevation gets the file's one warning" with scenarios {
+  waypoints = """
+    <wpt lat="0" lon="0.00"><name>Gate</name></wpt>
+    <wpt lat="0" lon="0.02"><ele>-32768</ele><name>Hut</name></wpt>
+    <wpt lat="0" lon="0.04"><name>Cairn</name></wpt>
+
+    """
+  stdout = """
+    Trail card
+    ==========
+
+             Distance     Climb
+      1. Gate
+      |       2.22 km      50 m  CLIMB INCOMPLETE
+      2. Hut
+      |       2.22 km      30 m  CLIMB INCOMPLETE
+      3. Cairn
+    ---------------------------
+    Total     4.45 km      80 m  CLIMB INCOMPLETE
+
+    CLIMB INCOMPLETE: some elevations are missing. The figure comes from
+      the known ones alone, so the real climb may be more.
+
+    """
+  with_tool(() => {
+    expect run_on(waypoints + track_through(["100", "150", "-32768.0", "200", "230"]))
+      == CommandResult { stdout, stderr: "<stdin>:4:25: {no_data_warning}" }
+  })
+}
+
+test "an impossible elevation isn't guessed to mean no data" with scenarios {
+  with_tool(() => {
+    expect run_on(gate_and_cairn + track_through(["100", "-32767", "160"])) == CommandResult {
+      exit_code: 1,
+      stderr: "<stdin>:8:27: error: elevation \"-32767\" is impossible: "
+        + "it has to be from -12000 to 100000 meters\n",
+    }
+  })
+}
