@@ -65,6 +65,11 @@ fn Spot.element(self, name: Str) -> Text {
   "<{name} lat='{@north}' lon='{@east}'>{ele}{@padding()}{@extra.text}</{name}>"
 }
 
+fn Spot.millimeters(self) -> Int? {
+  meters = try @elevation
+  if meters == -9999 { none } else { meters * 1000 }
+}
+
 fn Spot.position(self) -> Position { Position(F64(@north), F64(@east)) }
 
 // The line and column of each ^, as an editor would count them once the marks are taken out.
@@ -95,12 +100,7 @@ test "a valid file gives its own points and waypoints, and nothing else" (file: 
   segments = file.segments.filter(segment => not segment.spots.is_empty())
   expect pieces.map(
     piece => piece.map(point => (point.position, point.elevation.map(mm => Int(mm))))
-  )
-    == segments.map(
-      segment => segment.spots.map(
-        spot => (spot.position(), spot.elevation.map(meters => meters * 1000))
-      )
-    )
+  ) == segments.map(segment => segment.spots.map(spot => (spot.position(), spot.millimeters())))
 }
 
 // Each takes the place of a waypoint or a track point, whose name is $. The fault is at the ^.
@@ -113,7 +113,7 @@ table Fault       | text: Str                                       | message: S
   no_latitude     | "^<$ lon='0'/>"                                 | "has no lat"
   no_longitude    | "^<$ lat='0'/>"                                 | "has no lon"
   two_latitudes   | "<$ lat='0' lon='0' ^lat='1'/>"                 | "given twice"
-  too_deep        | "<$ lat='0' lon='0'>^<ele>-32768</ele></$>"     | "is impossible"
+  too_deep        | "<$ lat='0' lon='0'>^<ele>-32767</ele></$>"     | "is impossible"
   empty_elevation | "<$ lat='0' lon='0'>^<ele/></$>"                | "isn't a decimal"
   two_elevations  | "<$ lat='0' lon='0'><ele>1</ele>^<ele>2</ele></$>" | "only have one"
   unknown_child   | "<$ lat='0' lon='0'>^<alt>1</alt></$>"          | "isn't allowed in"

@@ -27,7 +27,7 @@ test "a longitude of 180 has to be written as -180" {
 test "an elevation is somewhere that a person could be" {
   expect elevation("-12000") == -12_000_000 and elevation("100000") == 100_000_000
   expect elevation(
-    each("-32768", "100000.001", "9".repeat(30), "9".repeat(400))
+    each("-32767", "100000.001", "9".repeat(30), "9".repeat(400))
   ) fails :elevation_range
 }
 
@@ -50,5 +50,25 @@ test "a coordinate is read as it's written, just if it's in its range" (thousand
 }
 
 test "an elevation is read to the millimeter" (millimeters: Elevation) {
-  expect elevation(decimal.text(millimeters, 3)) == millimeters
+  expected: Elevation? = if millimeters == -9_999_000 { none } else { millimeters }
+  expect elevation(decimal.text(millimeters, 3)) == expected
+}
+
+test "of all the whole numbers of meters, just -9999 and -32768 mean no data" {
+  for meters in -100_000..=100_001 {
+    is_no_data = meters is -9999 | -32768
+    if is_no_data or -12_000 <= meters <= 100_000 {
+      expected: Elevation? = if is_no_data { none } else { meters * 1000 }
+      expect elevation("{meters}") == expected
+    } else {
+      expect elevation("{meters}") fails :elevation_range
+    }
+  }
+}
+
+test "a number that only rounds to -9999 or -32768 doesn't mean no data" {
+  places = each(3, 30)
+  (zeros, nines) = ("0".repeat(places), "9".repeat(places + 1))
+  expect elevation(each("-9999.{zeros}1", "-9998.{nines}")) == -9_999_000
+  expect elevation(each("-32768.{zeros}1", "-32767.{nines}")) fails :elevation_range
 }

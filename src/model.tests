@@ -19,11 +19,17 @@ table Region   | north: Int  | east: Int    | column_step: Int {
   north_pole   | 89_996_400  | 30_000_000   | 13_000_000
 }
 
+// A way to write that there's no elevation, other than leaving the element out.
+type NoData { is_32768: Bool, leading: Zeros, trailing: Zeros?, is_spaced: Bool }
+type Zeros = Int where 0 <= it <= 3
+
+// `no_data` is only written if there's no elevation, and it never changes the card.
+type Fix { mark: Mark, elevation: Decimeters?, no_data: NoData? }
 type Decimeters = Int where -30 <= it <= 60
-type Fix { mark: Mark, elevation: Decimeters? }
+
 type Segment { fixes: List<Fix>, starts_track: Bool }
 type Label = unique_name | shared_name | blank_name | no_name
-type Sign { mark: Mark, label: Label }
+type Sign { mark: Mark, label: Label, no_data: NoData? }
 type ToleranceMeters = Int where 0 <= it <= 250
 
 type Walk {
@@ -63,12 +69,18 @@ fn Walk.name(self, waypoint: Int) -> Text? {
   }
 }
 
-// Each waypoint has a line to itself, from line 2 on.
-fn Walk.gpx_file(self) -> Text {
+fn NoData.element(self) -> Text {
+  fraction = if @trailing is some(zeros) { "." + "0".repeat(zeros) } else { "" }
+  number = "-{"0".repeat(@leading)}{if @is_32768 { 32768 } else { 9999 }}{fraction}"
+  if @is_spaced { "^<ele> {number}\t</ele>" } else { "^<ele>{number}</ele>" }
+}
+
+// Each waypoint has a line to itself, from line 2 on. A ^ marks each no-data elevation.
+fn Walk.marked_file(self) -> Text {
   var file = "<gpx version='1.1' creator='' xmlns='http://www.topografix.com/GPX/1/1'>\n"
   for index, sign in @waypoints {
     name = if sign.label is :no_name { "" } else { "<name>{@name(index) else " "}</name>" }
-    file += "<wpt {@coordinates(sign.mark)}>{name}</wpt>\n"
+    file += "<wpt {@coordinates(sign.mark)}>{sign.no_data?.element() else ""}{name}</wpt>\n"
   }
 
   file += "<trk>"
@@ -76,7 +88,11 @@ fn Walk.gpx_file(self) -> Text {
     if segment.starts_track { file += "</trk><trk>" }
     file += "<trkseg>"
     for fix in segment.fixes {
-      ele = if fix.elevation is some(height) { "<ele>{with_places(height, 1)}</ele>" } else { "" }
+      ele = match fix.elevation {
+        some(height) => "<ele>{with_places(height, 1)}</ele>"
+        none => fix.no_data?.element() else ""
+      }
+
       file += "<trkpt {@coordinates(fix.mark)}>{ele}</trkpt>"
     }
 
@@ -213,19 +229,39 @@ fn Walk.card(self, route: [(Int, Int)], point_count: Int) -> Text {
   if notes == "" { card } else { card + "\n" + notes }
 }
 
+type Warning { line: Int, column: Int, message: Text }
+
+fn Walk.no_data_warnings(self) -> List<Warning> {
+  file = @marked_file()
+  (before, some(_)) = file.cut('^') else return []
+  lines = before.split('\n').list()
+  message = "elevations of -9999 and -32768 are taken as missing"
+  [Warning { line: lines.size, column: lines[lines.size - 1].size + 1, message }]
+}
+
+fn printed(warnings: [Warning]) -> Text {
+  warnings
+    .sorted_by(w => (w.line, w.column))
+    .map(w => "<stdin>:{w.line}:{w.column}: warning: {w.message}\n")
+    .join("")
+}
+
 fn Walk.expected(self) -> CommandResult {
+  var warnings = @no_data_warnings()
   no_card = "<stdin>: the file is valid, but there's no card, because"
   point_count = @segments.sum(segment => segment.fixes.size)
   if point_count == 0 {
-    return CommandResult { exit_code: 3, stderr: "{no_card} it has no track points\n" }
+    stderr = printed(warnings) + "{no_card} it has no track points\n"
+    return CommandResult { exit_code: 3, stderr }
   }
 
   tolerance = @tolerance else 50
-  var route = List<(Int, Int)>(), stderr = ""
+  var route = List<(Int, Int)>()
   for waypoint in 0..@waypoints.size {
-    warning = "<stdin>:{waypoint + 2}:1: warning:"
+    line = waypoint + 2
     name = @name(waypoint) else {
-      stderr += "{warning} a waypoint has no name, so it's left off the card\n"
+      message = "a waypoint has no name, so it's left off the card"
+      warnings.push(Warning { line, column: 1, message })
       continue
     }
 
@@ -235,11 +271,13 @@ fn Walk.expected(self) -> CommandResult {
     }
 
     if away.min() is some(least) and least > tolerance * 1000 {
-      stderr += "{warning} waypoint \"{name}\" is {(least + 999) / 1000} m from the nearest track "
-      stderr += "point (the tolerance is {tolerance} m), so it's left off the card\n"
+      message = "waypoint \"{name}\" is {(least + 999) / 1000} m from the nearest track point "
+        + "(the tolerance is {tolerance} m), so it's left off the card"
+      warnings.push(Warning { line, column: 1, message })
     }
   }
 
+  var stderr = printed(warnings)
   if route.size < 2 {
     stderr += "{no_card} its track makes fewer than two stops at named waypoints\n"
     return CommandResult { exit_code: 3, stderr }
@@ -252,7 +290,7 @@ fn Walk.expected(self) -> CommandResult {
 test "the card, the warnings and the exit code match the model" (walk: Walk) with scenarios {
   arguments = if walk.tolerance is some(meters) { "- --tolerance {meters}" } else { "-" }
   scenarios.run(main.main, autostart: false, () => {
-    expect run_command(arguments, input: walk.gpx_file()) == walk.expected()
+    expect run_command(arguments, input: walk.marked_file().replace("^", "")) == walk.expected()
   })
 }
 
