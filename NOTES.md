@@ -5,7 +5,6 @@
 - **How strict should validation be?** Elements that are merely out of the schema's order get a warning and not an error, since their meaning is plain. Attributes in other namespaces are ignored, though the schema allows only those of `xsi`. Any other fault in the parts that are read is an error.
 - **Should impossible coordinates in routes and `bounds` be errors?** They aren't read, so `<bounds minlat="999"/>` gives a card and no warning. Checking them would refuse files whose card is right.
 - **Should the total count the rise past a stop that has no elevation?** It's the sum of the legs, so 100 m, then a stop with none, then 900 m gives a total of `unknown`, marked incomplete. It could say 800 m, but the legs would no longer add up to it.
-- **Is an elevation of -9999 a missing one?** Some elevation data uses it that way, but GPX doesn't. It's taken as real, and so adds 10 km of climb with no mark. Raising the lowest elevation allowed would refuse it, along with the deepest sea floor.
 - **Should waypoints be matched to the lines between track points?** The spec says points, so a waypoint that's on the path, but over 50 m from any point, is reported and left off.
 - **Should tracks and segments be put in order by their times?** Times aren't read, so the file's order is taken for the walk's.
 - **Are there files with thousands of waypoints?** Each is compared with every point, so 5,000 of them on a track of 100,000 points take about 20 s. An index of the points would cure that, at the cost of more code and a new proof of the stops.
@@ -16,18 +15,19 @@
 3. Stops are in walking order, and each leg covers exactly the track from one stop to the next.
 4. A waypoint that's too far from the track is reported and left off the card. No waypoint vanishes silently.
 5. A malformed file, or an impossible coordinate in a waypoint or a track point, never gives a card or a crash, but an error with its line and column.
+6. An elevation of -9999 or -32768 never adds climb, and the climb that it affects is marked incomplete.
 
 ## Other rules
 - A waypoint with no name, or a blank one, isn't a stop. It's reported and left off the card. Zero-width characters count as blank.
 - If a warning can't be written, no card is printed.
-- A file with no track points gets one message that says so, and no warning for each waypoint.
+- A file with no track points gets one message that says so, and no warning for each waypoint. It still gets the warnings that are given once for a file, such as those about routes and "no data".
 - Waypoints that match the same track point are in the order that the walker comes to them, going by the steps into and out of that point within its segment. If that doesn't tell them apart, they keep the file's order. The leg between them is 0.00 km.
 - A pause in the recording doesn't end a pass, so a hut where one segment ends and the next begins is one stop.
 - If two points of a pass are equally near its waypoint, the stop is at the first.
 - An empty segment adds no gap.
 - Track before the first stop or after the last is in no leg and not in the total. A footnote gives its length, from 5 m up.
-- A longitude of exactly 180 is refused, as the GPX schema says. So is a number with an exponent, and an empty `<ele/>`.
-- An elevation below -12,000 m or above 100,000 m is refused as impossible.
+- A longitude of exactly 180 is refused, as the GPX schema says. So is a number with an exponent, even `-9.999e3`, and an empty `<ele/>`.
+- An elevation below -12,000 m or above 100,000 m is refused as impossible, unless it's exactly -32768.
 - Each step and each elevation is rounded to a millimeter. The total is added up before it's rounded for the card, so it can differ slightly from the sum of the printed legs.
 - The title is the name in the metadata, or else the first name that a track has, or else "Trail card".
 - In a name, each run of whitespace becomes one space, and control characters and direction marks are shown as U+FFFD.

@@ -41,6 +41,7 @@ Only the card goes to standard output. Warnings and errors go to standard error,
 ## How it measures
 - **Distance** is the haversine distance on a sphere of radius 6,371.0088 km, which is within about 0.6% of the distance on the real Earth. Slope isn't added.
 - **Climb** is the sum of all the rises. It isn't smoothed, so noisy elevations overstate it. Where elevations are missing, it's counted between the known ones on either side, within one leg and one segment, and marked incomplete. An incomplete climb that comes to 0 m is shown as `unknown`.
+- **"No data."** An elevation of exactly -9999 or -32768, in a track point or a waypoint, is a missing one, however the decimal is written (`-9999.0` too). The file gets one warning, at the first. Only these two numbers are known: any other, such as -999, is taken as a real height, or refused if it's impossible.
 - **Gaps** lie between segments, and between tracks. Both are walked in the file's order.
 - **A stop** is the nearest track point, each time that the track comes within the tolerance (50 m by default) of a named waypoint. The track has to go more than twice that far away before it can make another stop there. Waypoints are matched to points, and not to the lines between them, so a sparse track may need a larger tolerance.
 
@@ -70,6 +71,6 @@ The whole file has to be well-formed XML 1.0 with namespaces, in UTF-8, ISO-8859
 - The distance formula, which is compared with another one.
 - Which of two waypoints at the same track point the walker comes to first.
 - The rest of the text: the title, the columns, the stops' numbers, "(again)", the kilometers, the "Not counted" notes, and the wording and order of warnings and errors.
-- All of it together. On generated walks, the whole output and the exit code are compared with a plain model's. The walks lie at the equator, in the Alps, across the 180th meridian and at the pole, with tolerances from 0 to 250 m. Scripts also run a million-point track, and files with very long names, which have to be read in a few seconds.
+- All of it together. On generated walks, the whole output and the exit code are compared with a plain model's. The walks lie at the equator, in the Alps, across the 180th meridian and at the pole, with tolerances from 0 to 250 m, and "no data" elevations in many spellings. Scripts also run a million-point track, and files with very long names, which have to be read in a few seconds.
 
 **Checked at run time:** the ranges of coordinates and elevations, as they're read. So are the indexes and sums that aren't proved safe, and the program stops if one of those fails.

@@ -208,14 +208,20 @@ fn Parser.read_point(edit self, point: Element, kind: Parent) -> (Position, Elev
   (Position(latitude, longitude), elevation, name)
 }
 
-fn Parser.read_elevation(edit self, element: Element) -> Elevation {
+fn Parser.read_elevation(edit self, element: Element) -> Elevation? {
   proved require @reader.depth() > 0
   claim if succeeds { @reader.depth() == old @reader.depth() - 1 }
 
   text = @read_text(element)
-  gpx_numbers.elevation(text) catch e {
+  elevation = gpx_numbers.elevation(text) catch e {
     fail @reader.error_at(element.at, "elevation \"{text.trim()}\" {e.problem}")
   }
+
+  if elevation is none {
+    @warn_once(element.at, "elevations of -9999 and -32768 are taken as missing")
+  }
+
+  elevation
 }
 
 // Returns the name on one line, or none if it's blank.

@@ -23,10 +23,14 @@ pub fn longitude(text: Str) -> Longitude {
   nearest_float(number)
 }
 
-pub fn elevation(text: Str) -> Elevation {
-  meters = read_decimal(text).float() else fail BadNumber.elevation_range
+// Returns none for the two numbers that elevation data uses for "no data".
+pub fn elevation(text: Str) -> Elevation? {
+  number = read_decimal(text)
+  if number.int() is some(-9999 | -32768) { return none }
+
+  meters = number.float() else fail BadNumber.elevation_range
   millimeters = (meters * 1000.0).round().to_int() else fail BadNumber.elevation_range
-  Elevation.of(millimeters) else fail BadNumber.elevation_range
+  some(Elevation.of(millimeters) else fail BadNumber.elevation_range)
 }
 
 // The number is kept exact, so that rounding can't move a coordinate into or out of its range.

@@ -66,6 +66,8 @@ test "of all the whole numbers of meters, just -9999 and -32768 mean no data" {
   }
 }
 
+expect elevation("-9.999e3") fails :not_decimal
+
 test "a number that only rounds to -9999 or -32768 doesn't mean no data" {
   places = each(3, 30)
   (zeros, nines) = ("0".repeat(places), "9".repeat(places + 1))
