@@ -182,3 +182,60 @@ test "an impossible elevation isn't guessed to mean no data" with scenarios {
     }
   })
 }
+
+const shore_and_spring = "<wpt lat='0' lon='0.00'><name>Shore</name></wpt>\n"
+  + "<wpt lat='0' lon='0.02'><name>Spring</name></wpt>\n"
+
+fn refusal(place: Str, message: Str) -> CommandResult {
+  CommandResult { exit_code: 1, stderr: "<stdin>:{place}: error: {message}\n" }
+}
+
+test "a file with an impossible point in a route isn't called valid" with scenarios {
+  routes = """
+    <rte>
+    <rtept lat="0" lon="0"/>
+    </rte>
+    <rte>
+    <rtept lat="0" lon="0"/>
+    <rtept lat="999" lon="0"/>
+    </rte>
+    """
+  with_tool(() => {
+    expect run_on(shore_and_spring + routes)
+      == refusal("10:13", `latitude "999" is impossible: it has to be from -90 to 90`)
+  })
+}
+
+test "a file with impossible or incomplete bounds gets no card" with scenarios {
+  walk = shore_and_spring + track_through(["-430", "-400", "-410"])
+  with_tool(() => {
+    expect run_on(
+      "<metadata>\n<bounds minlat='95' minlon='0' maxlat='1' maxlon='1'/>\n</metadata>\n{walk}"
+    ) == refusal("4:17", `latitude "95" is impossible: it has to be from -90 to 90`)
+    expect run_on("<metadata>\n<bounds minlat='0' minlon='0' maxlat='1'/>\n</metadata>\n{walk}")
+      == refusal("4:1", "<bounds> has no maxlon attribute")
+  })
+}
+
+test "the whole map's bounds and a route add nothing to the card" with scenarios {
+  metadata =
+    "<metadata>\n<bounds minlat='-90' minlon='-180' maxlat='90' maxlon='180'/>\n</metadata>\n"
+  route = "<rte>\n<rtept lat='10' lon='10'><ele>high</ele>"
+    + "<extensions><x:rpt xmlns:x='urn:x' lat='999' lon='0'/></extensions></rtept>\n</rte>\n"
+  stdout = """
+    Trail card
+    ==========
+
+             Distance     Climb
+      1. Shore
+      |       2.22 km      30 m
+      2. Spring
+    ---------------------------
+    Total     2.22 km      30 m
+
+    """
+  with_tool(() => {
+    expect run_on(metadata + shore_and_spring + route + track_through(["-430", "-400", "-410"]))
+      == CommandResult { stdout, stderr: "<stdin>:8:1: warning: routes are ignored\n" }
+  })
+}
