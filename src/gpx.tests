@@ -81,6 +81,41 @@ test "bad coordinates and elevations are located" {
   expect error_in_waypoint(" <ele/>") == `3:2: elevation "" isn't a decimal number`
 }
 
+test "a route point's coordinates get just the error that a track point's would" {
+  lat = each("", " lat='90'", " lat='-90.1'", " lat='north'", " lat=''")
+  lon = each("", " lon='-180'", " lon='180'", " lon='1e1'")
+  attributes = each(lat + lon, lon + lat)
+  expect error_in_body("<rte>\n<rtept{attributes}/></rte>")
+    == error_in_body("<trk><trkseg>\n<trkpt{attributes}/></trkseg></trk>").replace("trkpt", "rtept")
+}
+
+test "a prefix doesn't hide a route point or the bounds" {
+  prefix = "xmlns:g='{gpx_namespace}'"
+  expect error_in_body("<rte {prefix}>\n<g:rtept lat='1'/></rte>")
+    == "3:1: <g:rtept> has no lon attribute"
+  expect error_in_body("<metadata {prefix}>\n<g:bounds/></metadata>")
+    == "3:1: <g:bounds> has no minlat attribute"
+}
+
+test "an error in the bounds gives their own range, and an absent attribute comes first" {
+  expect error_in_body("<metadata>\n<bounds minlat='0' minlon='0' maxlat='1' maxlon='181'/>")
+    == `3:50: longitude "181" is impossible: it has to be from -180 to 180`
+  expect error_in_body("<metadata>\n<bounds minlat='95' minlon='0' maxlat='1'/>")
+    == "3:1: <bounds> has no maxlon attribute"
+}
+
+test "nothing else in a route or in the bounds is checked, or warned about" {
+  read_in = document("""
+    <metadata><bounds minlat="9" minlon="180" maxlat="-9" maxlon="0" lat="99">a<b/></bounds></metadata>
+    <rte id="1">text<unknown><rtept/></unknown><rtept xmlns="urn:app" lat="99"/>
+      <rtept lat="50" lon="50" id="1">text<ele>-9999</ele><ele/><rtept/><extensions/></rtept>
+      <name>a<b/></name><name/><extensions><rtept lat="99"/><bounds/></extensions>
+    </rte>
+    """)
+  expect read_in.points.is_empty() and read_in.waypoints.is_empty() and read_in.title is none
+  expect read_in.warnings.map(w => w.message) == ["routes are ignored"]
+}
+
 test "what the schema doesn't allow is located" {
   expect error_in_body("<trk><trkpt lat='1' lon='2'/></trk>")
     == "2:6: <trkpt> isn't allowed in <trk>"

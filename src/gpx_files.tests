@@ -28,10 +28,16 @@ type East = Int where -180 <= it < 180
 type Meters = Int where -12_000 <= it <= 100_000
 type Spot { before: List<Filler>, north: North, east: East, elevation: Meters?, extra: Extra }
 type Segment { spots: List<Spot>, starts_track: Bool, has_extensions: Bool }
-type File { has_mark: Bool, waypoints: List<Spot>, segments: List<Segment> }
 
-// `element` writes each waypoint and track point, given its number and its tag. It may mark places
-// in it with ^.
+type File {
+  has_mark: Bool,
+  waypoints: List<Spot>,
+  routes: List<List<Spot>>,
+  segments: List<Segment>,
+}
+
+// `element` writes each waypoint, route point and track point, given its number and its tag. It may
+// mark places in it with ^.
 fn File.marked_text(self, element: fn(Int, Str, Spot) -> Text) -> Text {
   var text: Text = header, count = 0
   for spot in @waypoints {
@@ -39,7 +45,17 @@ fn File.marked_text(self, element: fn(Int, Str, Spot) -> Text) -> Text {
     count += 1
   }
 
-  text += "<rte><rtept lat='1' lon='1'/></rte><trk><desc>A walk</desc>"
+  for route in @routes {
+    text += "<rte><name>A plan</name><extensions><rtept lat='99' lon='1'/></extensions>"
+    for spot in route {
+      text += spot.padding() + element(count, "rtept", spot)
+      count += 1
+    }
+
+    text += "</rte>"
+  }
+
+  text += "<trk><desc>A walk</desc>"
   for segment in @segments {
     text += if segment.starts_track { "</trk><trk><trkseg>" } else { "<trkseg>" }
     for spot in segment.spots {
@@ -52,6 +68,11 @@ fn File.marked_text(self, element: fn(Int, Str, Spot) -> Text) -> Text {
   }
 
   text + "</trk></gpx>"
+}
+
+fn File.with_metadata(self, content: Str) -> Text {
+  @marked_text((_, name, spot) => spot.element(name))
+    .replace(header, "{header}<metadata>{content}</metadata>")
 }
 
 fn File.read(self, marked: Str) -> gpx.Document {
@@ -103,7 +124,8 @@ test "a valid file gives its own points and waypoints, and nothing else" (file: 
   ) == segments.map(segment => segment.spots.map(spot => (spot.position(), spot.millimeters())))
 }
 
-// Each takes the place of a waypoint or a track point, whose name is $. The fault is at the ^.
+// Each takes the place of a waypoint, or a point of a route or a track, whose name is $. The fault
+// is at the ^.
 table Fault       | text: Str                                       | message: Str {
   too_far_north   | "<$ lat='^90.0001' lon='0'/>"                   | "is impossible"
   too_far_south   | "<$ lon='0' lat='^-91'/>"                       | "is impossible"
@@ -123,19 +145,69 @@ table Fault       | text: Str                                       | message: S
   control         | "<$ lat='0' lon='0'><desc>é ^\u{1}</desc></$>"  | "isn't allowed in XML"
 }
 
+// In a route, only the coordinates and the XML are checked.
+fn Fault.is_let_through_in_route(self) -> Bool {
+  self is :too_deep | :empty_elevation | :two_elevations | :unknown_child | :stray_text
+}
+
+fn File.expect_refusal(self, marked: Str, reason: Str) {
+  place = marked_places(marked)[0]
+  expect @read(marked) fails scan.ParseError { line, column, message, .. }
+    and scan.Position { line, column } == place
+    and message.contains(reason)
+}
+
 test "a fault anywhere in a file is refused, at its own line and column" (file: File, choice: u16) {
-  spots = file.waypoints.size + file.segments.sum(segment => segment.spots.size)
+  in_routes = file.routes.sum(route => route.size)
+  spots = file.waypoints.size + in_routes + file.segments.sum(segment => segment.spots.size)
   if spots == 0 { return }
 
+  chosen = Int(choice) % spots
+  is_in_route = 0 <= chosen - file.waypoints.size < in_routes
   for fault in Fault.all {
     marked = file.marked_text((index, name, spot) => {
-      if index == Int(choice) % spots { fault.text.replace("$", name) } else { spot.element(name) }
+      if index == chosen { fault.text.replace("$", name) } else { spot.element(name) }
     })
 
-    place = marked_places(marked)[0]
-    expect file.read(marked) fails scan.ParseError { line, column, message, .. }
-      and scan.Position { line, column } == place
-      and message.contains(fault.message)
+    if is_in_route and fault.is_let_through_in_route() {
+      expect file.read(marked) succeeds
+    } else {
+      file.expect_refusal(marked, fault.message)
+    }
+  }
+}
+
+type EdgeEast = Int where -180 <= it <= 180
+type Bounds { minlat: North, minlon: EdgeEast, maxlat: North, maxlon: EdgeEast }
+
+test "bounds are accepted just if each of their four coordinates is possible" (
+  file: File,
+  bounds: Bounds,
+) {
+  edges = [
+    ("minlat", Int(bounds.minlat), 90),
+    ("minlon", Int(bounds.minlon), 180),
+    ("maxlat", Int(bounds.maxlat), 90),
+    ("maxlon", Int(bounds.maxlon), 180),
+  ]
+  valid = "<bounds{edges.map(((name, degrees, _)) => "\n {name}='{degrees}'").join("")}/>"
+  expect file.read(file.with_metadata(valid)) succeeds
+
+  for (name, degrees, limit) in edges {
+    attribute = "{name}='{degrees}'"
+    absent = "^" + valid.replace(attribute, "")
+    file.expect_refusal(file.with_metadata(absent), "has no {name} attribute")
+
+    for sign in ["", "-"] {
+      at_limit = valid.replace(attribute, "{name}='{sign}{limit}.0'")
+      expect file.read(file.with_metadata(at_limit)) succeeds
+
+      past_limit = valid.replace(attribute, "{name}='^{sign}{limit}.00000000000000000001'")
+      file.expect_refusal(file.with_metadata(past_limit), "is impossible")
+
+      no_number = valid.replace(attribute, "{name}='^{sign}INF'")
+      file.expect_refusal(file.with_metadata(no_number), "isn't a decimal")
+    }
   }
 }
 

@@ -42,5 +42,6 @@ done
 
 expect_quick '' '<wpt lat="0" lon="0" p:x=""/>' ''
 expect_quick '' '<rte/><trk/>' ''
+expect_quick '<rte x="@"><name>@</name>' '<rtept lat="0" lon="0" p:x=""/><p:rtept/>' '</rte>'
 expect_quick '<trk><name>@</name>' '<trkseg><trkpt lat="0" lon="0" p:x=""/></trkseg>' '</trk>'
 expect_quick '<trk><name>@' 'a<!---->' '</name></trk>'
