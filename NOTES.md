@@ -3,7 +3,6 @@
 ## Open questions
 - **A track can pass a waypoint more than once,** on a loop or an out-and-back walk, and the spec doesn't say which pass counts. Each pass is a stop, so that a loop ends at the car park where it began. The cost is that separate "Start" and "Finish" waypoints in one car park both appear at both ends. And a detour that stays within twice the tolerance is no new pass, so a large tolerance can cost a short loop its last leg, which is then "Not counted".
 - **How strict should validation be?** Elements that are merely out of the schema's order get a warning and not an error, since their meaning is plain. Attributes in other namespaces are ignored, though the schema allows only those of `xsi`. Any other fault in the parts that are read is an error.
-- **Should impossible coordinates in routes and `bounds` be errors?** They aren't read, so `<bounds minlat="999"/>` gives a card and no warning. Checking them would refuse files whose card is right.
 - **Should the total count the rise past a stop that has no elevation?** It's the sum of the legs, so 100 m, then a stop with none, then 900 m gives a total of `unknown`, marked incomplete. It could say 800 m, but the legs would no longer add up to it.
 - **Should waypoints be matched to the lines between track points?** The spec says points, so a waypoint that's on the path, but over 50 m from any point, is reported and left off.
 - **Should tracks and segments be put in order by their times?** Times aren't read, so the file's order is taken for the walk's.
@@ -14,7 +13,7 @@
 2. A missing elevation is never treated as zero: the card never shows climb that the walk didn't have, and a climb that may be short is marked incomplete.
 3. Stops are in walking order, and each leg covers exactly the track from one stop to the next.
 4. A waypoint that's too far from the track is reported and left off the card. No waypoint vanishes silently.
-5. A malformed file, or an impossible coordinate in a waypoint or a track point, never gives a card or a crash, but an error with its line and column.
+5. A malformed file, or one with an impossible coordinate in a waypoint, a track, a route or the bounds, never gives a card or a crash and is never called valid. It gets an error with the line and column.
 6. An elevation of -9999 or -32768 never adds climb, and the climb that it affects is marked incomplete.
 
 ## Other rules
@@ -26,7 +25,9 @@
 - If two points of a pass are equally near its waypoint, the stop is at the first.
 - An empty segment adds no gap.
 - Track before the first stop or after the last is in no leg and not in the total. A footnote gives its length, from 5 m up.
-- A longitude of exactly 180 is refused, as the GPX schema says. So is a number with an exponent, even `-9.999e3`, and an empty `<ele/>`.
+- A point's longitude of exactly 180 is refused, as the GPX schema says. The bounds may have it, so an error there gives the range as "from -180 to 180".
+- A number with an exponent is refused, even `-9.999e3`, and so is an empty `<ele/>`.
+- A route's points are the `rtept` elements directly inside it, in GPX's namespace. Their elevations aren't read, so -9999 gets no warning there.
 - An elevation below -12,000 m or above 100,000 m is refused as impossible, unless it's exactly -32768.
 - Each step and each elevation is rounded to a millimeter. The total is added up before it's rounded for the card, so it can differ slightly from the sum of the printed legs.
 - The title is the name in the metadata, or else the first name that a track has, or else "Trail card".

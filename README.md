@@ -52,7 +52,9 @@ The whole file has to be well-formed XML 1.0 with namespaces, in UTF-8, ISO-8859
 
 `gpx`, `metadata`, `wpt`, `trk`, `trkseg` and `trkpt` are checked for their attributes, and for unknown or repeated children. `lat`, `lon`, `ele` and `name` are read and checked. Children that are out of the schema's order only get a warning. Attributes in another namespace, such as `xsi:schemaLocation`, are ignored.
 
-**Routes and extensions are ignored,** with a warning. So, without one, are the contents of the other elements, such as times, links, bounds and GPS accuracy. None of these is checked beyond being well-formed, so a bad date, or a bad coordinate in a route or in the bounds, goes unnoticed.
+**In routes and `bounds`, only the coordinates are checked,** as a track point's are: `lat` and `lon` of each route point, and `minlat`, `minlon`, `maxlat` and `maxlon`. In the bounds alone, a longitude can be exactly 180. The bounds aren't compared with each other or with the points. A route adds nothing to the card, and gets a warning that routes are ignored.
+
+**Extensions are ignored,** with a warning. So, without one, are the contents of the other elements, such as times, links and GPS accuracy. None of these is checked beyond being well-formed, so a bad date goes unnoticed.
 
 ## What's proved, and what's tested
 **Proved,** for any points and waypoints that were read, and any tolerance:
@@ -67,7 +69,7 @@ The whole file has to be well-formed XML 1.0 with namespaces, in UTF-8, ISO-8859
 **Where the proofs stop.** They start from what the reader returns, and take the distance between two points as the formula gives it. They don't cover what the line for a warning or an error says. They say what the card holds, but not that it holds nothing else. They don't rule out a crash, or a run that never ends. Just two things are proved inside the reader: that it reads each element up to its own end and no further, and that as it reads a `trkseg`, it joins those points to each other and to no earlier point.
 
 **Only tested:**
-- Reading the file: its XML, names and numbers, that every segment and point is found, which elevations are missing, which files are refused, and the lines and columns. The tests include generated files with a known fault, and damaged ones.
+- Reading the file: its XML, names and numbers, that every segment and point is found, which elevations are missing, which files are refused (including those with an impossible coordinate), and the lines and columns. The tests include generated files with a known fault, and damaged ones.
 - The distance formula, which is compared with another one.
 - Which of two waypoints at the same track point the walker comes to first.
 - The rest of the text: the title, the columns, the stops' numbers, "(again)", the kilometers, the "Not counted" notes, and the wording and order of warnings and errors.

@@ -1,8 +1,9 @@
-// Reads and validates the waypoints and tracks of a GPX 1.1 file.
+// Reads and validates the waypoints and tracks of a GPX 1.1 file, and checks the coordinates of its
+// routes and bounds.
 import scan
 import unicode
 import ./geo { Position }
-import ./gpx_numbers
+import ./gpx_numbers { BadNumber }
 import ./trail { Elevation, Point }
 import ./xml { Element }
 import ./xml_text
@@ -28,7 +29,7 @@ pub fn parse(file: [u8]) -> Document {
   take parser.document
 }
 
-// The elements whose children are read.
+// The elements whose children are checked against the schema.
 type Parent = gpx | metadata | wpt | trk | trkseg | trkpt
 
 // The children that the schema allows, in its order.
@@ -71,6 +72,7 @@ fn Parser.read_gpx(edit self) {
     match child.local_name {
       "metadata" => title = @read_metadata(child)
       "wpt" => @read_waypoint(child)
+      "rte" => @check_route(child)
       "trk" => {
         name = @read_track(child)
         if first_track_name is none { first_track_name = name }
@@ -113,10 +115,30 @@ fn Parser.read_metadata(edit self, metadata: Element) -> Text? {
   var name: Text? = none
   var children = Children { parent: :metadata }
   while @next_child(edit children) is some(child) {
-    if child.local_name == "name" { name = @read_name(child) } else { @skip(child) }
+    match child.local_name {
+      "name" => name = @read_name(child)
+      "bounds" => @check_bounds(child)
+      else => @skip(child)
+    }
   }
 
   name
+}
+
+// Only the four coordinates are checked, each by itself.
+fn Parser.check_bounds(edit self, bounds: Element) {
+  proved require @reader.depth() > 0
+  claim if succeeds { @reader.depth() == old @reader.depth() - 1 }
+
+  south = @required_attribute(bounds, "minlat")
+  west = @required_attribute(bounds, "minlon")
+  north = @required_attribute(bounds, "maxlat")
+  east = @required_attribute(bounds, "maxlon")
+  _ = @read_degrees(south, "latitude", gpx_numbers.latitude)
+  _ = @read_degrees(west, "longitude", gpx_numbers.bounds_longitude)
+  _ = @read_degrees(north, "latitude", gpx_numbers.latitude)
+  _ = @read_degrees(east, "longitude", gpx_numbers.bounds_longitude)
+  @reader.skip_element()
 }
 
 fn Parser.read_waypoint(edit self, waypoint: Element) {
@@ -126,6 +148,30 @@ fn Parser.read_waypoint(edit self, waypoint: Element) {
   place_in_file = @locate(waypoint.at)
   (position, _, name) = @read_point(waypoint, :wpt)
   @document.waypoints.push(Waypoint { name, position, place_in_file })
+}
+
+// Only the coordinates of the route's points are checked, and nothing of it is kept.
+fn Parser.check_route(edit self, route: Element) {
+  proved require @reader.depth() > 0
+  claim if succeeds { @reader.depth() == old @reader.depth() - 1 }
+
+  @warn_once(route.at, "routes are ignored")
+  loop {
+    match @reader.next() {
+      :end => return
+      :text(_, _) => {}
+      :start(child) => {
+        if child.local_name == "rtept" and child.namespace == route.namespace {
+          lat = @required_attribute(child, "lat")
+          lon = @required_attribute(child, "lon")
+          _ = @read_degrees(lat, "latitude", gpx_numbers.latitude)
+          _ = @read_degrees(lon, "longitude", gpx_numbers.longitude)
+        }
+
+        @reader.skip_element()
+      }
+    }
+  }
 }
 
 // Returns the track's name.
@@ -187,13 +233,8 @@ fn Parser.read_point(edit self, point: Element, kind: Parent) -> (Position, Elev
   lat = @required_attribute(point, "lat")
   lon = @required_attribute(point, "lon")
   @check_attributes(point, ["lat", "lon"])
-  latitude = gpx_numbers.latitude(lat.value) catch e {
-    fail @reader.error_at(lat.value_at, "latitude \"{lat.value}\" {e.problem}")
-  }
-
-  longitude = gpx_numbers.longitude(lon.value) catch e {
-    fail @reader.error_at(lon.value_at, "longitude \"{lon.value}\" {e.problem}")
-  }
+  latitude = @read_degrees(lat, "latitude", gpx_numbers.latitude)
+  longitude = @read_degrees(lon, "longitude", gpx_numbers.longitude)
 
   var elevation: Elevation? = none, name: Text? = none
   var children = Children { parent: kind }
@@ -206,6 +247,18 @@ fn Parser.read_point(edit self, point: Element, kind: Parent) -> (Position, Elev
   }
 
   (Position(latitude, longitude), elevation, name)
+}
+
+// `noun` is what an error calls the coordinate.
+fn Parser.read_degrees<Degrees>(
+  self,
+  coordinate: Attribute,
+  noun: Str,
+  read_number: fn(Str) -> Degrees fails BadNumber,
+) -> Degrees {
+  read_number(coordinate.value) catch e {
+    fail @reader.error_at(coordinate.value_at, "{noun} \"{coordinate.value}\" {e.problem}")
+  }
 }
 
 fn Parser.read_elevation(edit self, element: Element) -> Elevation? {
@@ -253,12 +306,7 @@ fn Parser.skip(edit self, element: Element) {
   proved require @reader.depth() > 0
   claim if succeeds { @reader.depth() == old @reader.depth() - 1 }
 
-  match element.local_name {
-    "rte" => @warn_once(element.at, "routes are ignored")
-    "extensions" => @warn_once(element.at, "extensions are ignored")
-    else => {}
-  }
-
+  if element.local_name == "extensions" { @warn_once(element.at, "extensions are ignored") }
   @reader.skip_element()
 }
 

@@ -8,6 +8,7 @@ pub table BadNumber | problem: Str {
   not_decimal       | "isn't a decimal number"
   latitude_range    | "is impossible: it has to be from -90 to 90"
   longitude_range   | "is impossible: it has to be at least -180 and less than 180"
+  bounds_range      | "is impossible: it has to be from -180 to 180"
   elevation_range   | "is impossible: it has to be from -12000 to 100000 meters"
 }
 
@@ -20,6 +21,13 @@ pub fn latitude(text: Str) -> Latitude {
 pub fn longitude(text: Str) -> Longitude {
   number = read_decimal(text)
   if compare(number, -180) < 0 or compare(number, 180) >= 0 { fail BadNumber.longitude_range }
+  nearest_float(number)
+}
+
+// Unlike a point, a box can reach the edge of the map on either side.
+pub fn bounds_longitude(text: Str) -> Longitude {
+  number = read_decimal(text)
+  if compare(number, -180) < 0 or compare(number, 180) > 0 { fail BadNumber.bounds_range }
   nearest_float(number)
 }
 
