@@ -239,3 +239,12 @@ test "the whole map's bounds and a route add nothing to the card" with scenarios
       == CommandResult { stdout, stderr: "<stdin>:8:1: warning: routes are ignored\n" }
   })
 }
+
+test "an encoding's name isn't quoted unless it's ASCII" with scenarios {
+  walk = shore_and_spring + track_through(["-430", "-400", "-410"])
+  input = "<?xml version=\"1.0\" encoding=\"UTF-é8\"?>\n{header}\n{walk}</gpx>\n"
+  with_tool(() => {
+    expect run_command("-", input: input)
+      == refusal("1:31", "the name of an encoding has to be ASCII")
+  })
+}
