@@ -198,6 +198,18 @@ test "a file that's cut short anywhere is refused" {
   for size in 0..ridge.trim_end().size { expect parse(ridge[..size]) fails scan.ParseError { .. } }
 }
 
+test "wherever a character is put, an error quotes none that isn't in the file" {
+  stray = each("é", "山", "🥾", "\u{a0}")
+  valid = "<?xml version='1.0' encoding='UTF-8' standalone='no'?><?app x?>{header}"
+    + "<metadata><bounds minlat='0' minlon='0' maxlat='1' maxlon='1'/></metadata>"
+    + "<wpt lat='1' lon='2'><ele>3</ele><name>&amp;</name></wpt>"
+    + "<rte><rtept lat='1' lon='2'/></rte></gpx>"
+  for at in 0..=valid.size {
+    message = error_in("{valid[..at]}{stray}{valid[at..]}")
+    expect message.replace(stray, "").is_ascii()
+  }
+}
+
 test "a damaged byte never crashes the reader, and any error is within the file" (
   position: u16,
   byte: u8,

@@ -31,6 +31,18 @@ test "other encodings are refused, and not misread" {
     == "1:1: the file has a UTF-8 byte-order mark, but declares another encoding"
 }
 
+test "an unknown encoding's name is quoted just if it's ASCII" (bytes: List<u8>) {
+  // These would end the name, or be changed to LF.
+  name = concat(["x", bytes.filter(byte => byte is not '\'' | '>' | '\r')])
+  expected = if name.is_ascii() {
+    "encoding \"{name.utf8_lossy()}\" isn't supported: save the file as UTF-8"
+  } else {
+    "the name of an encoding has to be ASCII"
+  }
+
+  expect error_in(concat(["<?xml version='1.0' encoding='", name, "'?>"])) == "1:31: {expected}"
+}
+
 test "faults in the declaration are located" {
   expect error_in("<?xml?>") == `1:6: the XML declaration has to begin with version="1.0"`
   expect error_in("<?xml version='{each("2.0", "1.", "1.x")}'?>")
