@@ -32,4 +32,5 @@
 - Each step and each elevation is rounded to a millimeter. The total is added up before it's rounded for the card, so it can differ slightly from the sum of the printed legs.
 - The title is the name in the metadata, or else the first name that a track has, or else "Trail card".
 - In a name, each run of whitespace becomes one space, and control characters and direction marks are shown as U+FFFD.
+- An encoding's name that isn't all ASCII isn't quoted. The error says that it has to be ASCII.
 - A warning about routes, extensions or the order of two elements is given once, at the first place.

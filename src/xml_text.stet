@@ -81,6 +81,11 @@ fn read_declaration(edit input: Scanner) -> Encoding {
 
   var encoding = Encoding.utf8
   if read_field(edit input, "encoding") is some((name, at)) {
+    // The encoding isn't known yet, so there's no telling which characters other bytes stand for.
+    if not name.is_ascii() {
+      fail input.error_at(at, "the name of an encoding has to be ASCII")
+    }
+
     encoding = encoding_named(name.lower_ascii())
       else fail input.error_at(at, "encoding \"{name}\" isn't supported: save the file as UTF-8")
   }
