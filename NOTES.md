@@ -1,12 +1,7 @@
 # Notes
 
 ## Open questions
-- **A track can pass a waypoint more than once,** on a loop or an out-and-back walk, and the spec doesn't say which pass counts. Each pass is a stop, so that a loop ends at the car park where it began. The cost is that separate "Start" and "Finish" waypoints in one car park both appear at both ends. And a detour that stays within twice the tolerance is no new pass, so a large tolerance can cost a short loop its last leg, which is then "Not counted".
-- **How strict should validation be?** Elements that are merely out of the schema's order get a warning and not an error, since their meaning is plain. Attributes in other namespaces are ignored, though the schema allows only those of `xsi`. Any other fault in the parts that are read is an error.
-- **Should the total count the rise past a stop that has no elevation?** It's the sum of the legs, so 100 m, then a stop with none, then 900 m gives a total of `unknown`, marked incomplete. It could say 800 m, but the legs would no longer add up to it.
-- **Should waypoints be matched to the lines between track points?** The spec says points, so a waypoint that's on the path, but over 50 m from any point, is reported and left off.
-- **Should tracks and segments be put in order by their times?** Times aren't read, so the file's order is taken for the walk's.
-- **Are there files with thousands of waypoints?** Each is compared with every point, so 5,000 of them on a track of 100,000 points take about 20 s. An index of the points would cure that, at the cost of more code and a new proof of the stops.
+None.
 
 ## Rules that must always hold
 1. No distance or climb is ever counted across a gap between segments, and a leg with a gap says so.
@@ -21,9 +16,12 @@
 - If a warning can't be written, no card is printed.
 - A file with no track points gets one message that says so, and no warning for each waypoint. It still gets the warnings that are given once for a file, such as those about routes and "no data".
 - Waypoints that match the same track point are in the order that the walker comes to them, going by the steps into and out of that point within its segment. If that doesn't tell them apart, they keep the file's order. The leg between them is 0.00 km.
+- Each pass of a waypoint is a stop, so separate "Start" and "Finish" waypoints in one car park both appear at both ends of a loop.
+- A detour that stays within twice the tolerance is no new pass, so a large tolerance can cost a short loop its last leg, which is then "Not counted".
 - A pause in the recording doesn't end a pass, so a hut where one segment ends and the next begins is one stop.
 - If two points of a pass are equally near its waypoint, the stop is at the first.
 - An empty segment adds no gap.
+- The total is the sum of the legs, also past a stop with no elevation. So 100 m, then a stop with none, then 900 m gives a total of `unknown`, marked incomplete.
 - Track before the first stop or after the last is in no leg and not in the total. A footnote gives its length, from 5 m up.
 - A point's longitude of exactly 180 is refused, as the GPX schema says. The bounds may have it, so an error there gives the range as "from -180 to 180".
 - A number with an exponent is refused, even `-9.999e3`, and so is an empty `<ele/>`.
