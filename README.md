@@ -33,7 +33,7 @@ Only the card goes to standard output. Warnings and errors go to standard error,
 | Exit code | Meaning |
 |-|-|
 | 0 | The card was printed, perhaps with warnings. |
-| 1 | The file is malformed, invalid or of an unsupported kind. One fault is reported: the first, except that faults in the encoding, and characters that XML forbids, are looked for before any other. |
+| 1 | The file is malformed, invalid or of an unsupported kind. One fault is reported: the first, except that faults in the encoding, and characters that XML forbids, are looked for before any other. Within a tag, coordinates are checked in a fixed order, such as `lat` and then `lon`. |
 | 2 | The command line is wrong, the file can't be read, or the card or its warnings can't be written. |
 | 3 | The file is valid, but has no track or makes fewer than two stops. |
 | 141 | The card was sent to a pipe that nobody was reading any more. |
