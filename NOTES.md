@@ -5,11 +5,14 @@ None.
 
 ## Rules that must always hold
 1. No distance or climb is ever counted across a gap between segments, and a leg with a gap says so.
-2. A missing elevation is never treated as zero: the card never shows climb that the walk didn't have, and a climb that may be short is marked incomplete.
+2. A missing elevation is never treated as zero: the card never shows climb that the walk didn't have, and a climb that may be short for want of an elevation is marked incomplete. One that's short only by smoothing isn't.
 3. Stops are in walking order, and each leg covers exactly the track from one stop to the next.
 4. A waypoint that's too far from the track is reported and left off the card. No waypoint vanishes silently.
 5. A malformed file, or one with an impossible coordinate in a waypoint, a track, a route or the bounds, never gives a card or a crash and is never called valid. It gets an error with the line and column.
 6. An elevation of -9999 or -32768 never adds climb, and the climb that it affects is marked incomplete.
+7. Each clock time is the start plus the printed leg times and rests before it.
+8. A time that depends on a gap or an incomplete climb is always marked, however many stops later it comes.
+9. Smoothing never shows more climb than the card without it, nor less than the rise from a stretch's first known elevation to its last.
 
 ## Other rules
 - A waypoint with no name, or a blank one, isn't a stop. It's reported and left off the card. Zero-width characters count as blank.
@@ -32,3 +35,9 @@ None.
 - In a name, each run of whitespace becomes one space, and control characters and direction marks are shown as U+FFFD.
 - An encoding's name that isn't all ASCII isn't quoted. The error says that it has to be ASCII.
 - A warning about routes, extensions or the order of two elements is given once, at the first place.
+- Smoothing compares elevations to the millimeter, and starts afresh at each stop and after each gap, but not after a missing elevation. An incomplete climb that it takes down to 0 m is shown as `unknown`.
+- A pace is digits, with or without a point and one more digit. So `4` and `04.5` are read, and `4.`, `.5`, `4.50` and `+4` are refused. The two numbers of a rest are just digits.
+- `--pace` and `--climb-rate` need `--start` even if they're given their default values.
+- If an option other than `--rest` is repeated, only its last value is read.
+- A rest at stop 0 is at a stop that isn't on the card, so it's reported after the file's warnings. A stop's number that's negative, or too large for 64 bits, is refused before the file is read. If several rests are misplaced, the first on the command line is reported.
+- A leg's time and the total stay in hours and minutes past a day, as in `27h05`.
