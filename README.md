@@ -40,7 +40,8 @@ Only the card goes to standard output. Warnings and errors go to standard error,
 
 ## How it measures
 - **Distance** is the haversine distance on a sphere of radius 6,371.0088 km, which is within about 0.6% of the distance on the real Earth. Slope isn't added.
-- **Climb** is the sum of all the rises. It isn't smoothed, so noisy elevations overstate it. Where elevations are missing, it's counted between the known ones on either side, within one leg and one segment, and marked incomplete. An incomplete climb that comes to 0 m is shown as `unknown`.
+- **Climb** is the sum of all the rises. Noisy elevations overstate it, unless it's smoothed. Where elevations are missing, it's counted between the known ones on either side, within one leg and one segment, and marked incomplete. An incomplete climb that comes to 0 m is shown as `unknown`.
+- **Smoothing** is off unless you give `--smooth METERS` (whole, 0 to 100). **Use `--smooth 10` for a recording** from a phone or a watch. In each stretch of a leg (its part in one segment), the climb is then counted between the first known elevation, each later one that differs from the last kept by that much or more, and the last known one. A footnote says so, and the marks don't change.
 - **"No data."** An elevation of exactly -9999 or -32768, in a track point or a waypoint, is a missing one, however the decimal is written (`-9999.0` too). The file gets one warning, at the first. Only these two numbers are known: any other, such as -999, is taken as a real height, or refused if it's impossible.
 - **Gaps** lie between segments, and between tracks. Both are walked in the file's order.
 - **A stop** is the nearest track point, each time that the track comes within the tolerance (50 m by default) of a named waypoint. The track has to go more than twice that far away before it can make another stop there. Waypoints are matched to points, and not to the lines between them, so a sparse track may need a larger tolerance.

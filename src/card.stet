@@ -122,6 +122,12 @@ fn footnotes(planned: Itinerary, total: Measure) -> Text {
   notes
     + not_counted(planned.distance_before, "before the first stop")
     + not_counted(planned.distance_after, "after the last stop")
+    + smoothing_note(planned.smoothing)
+}
+
+fn smoothing_note(smoothing: Millimeters) -> Text {
+  if smoothing == 0 { return "" }
+  "Climb is smoothed: changes of less than {smoothing / 1000} m may be left out.\n"
 }
 
 fn not_counted(distance: Millimeters, place: Str) -> Text {

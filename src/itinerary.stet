@@ -11,6 +11,7 @@ pub data Itinerary {
   title: Text?,
   visits: List<Visit>,
   legs: List<Measure>,
+  smoothing: Millimeters = 0,    // that the legs' climbs were measured with
   distance_before: Millimeters,  // of track before the first stop
   distance_after: Millimeters,   // of track after the last stop
 } where legs.size >= 1 and visits.size == legs.size + 1
@@ -21,11 +22,16 @@ pub table NoCard | reason: Str {
 }
 
 // Adds a warning for each waypoint that's left off, even if it then fails with too few stops.
-pub fn plan(document: Document, tolerance: Millimeters, edit warnings: List<Warning>) -> Itinerary {
+pub fn plan(
+  document: Document,
+  tolerance: Millimeters,
+  smoothing: Millimeters,
+  edit warnings: List<Warning>,
+) -> Itinerary {
   claim if document.points.is_empty() {
     fails NoCard.no_track
   } else if has_two_stops(document, tolerance) {
-    succeeds and is_plan_for(result, document, tolerance)
+    succeeds and is_plan_for(result, document, tolerance, smoothing)
   } else {
     fails NoCard.too_few_stops
   }
@@ -55,21 +61,28 @@ pub fn plan(document: Document, tolerance: Millimeters, edit warnings: List<Warn
   Itinerary {
     title: document.title,
     visits: label(matching.stops, waypoints),
-    legs: legs_between(matching.stops, points),
+    legs: legs_between(matching.stops, points, smoothing),
+    smoothing,
     distance_before: trail.measure(points[..=first.point]).distance,
     distance_after: trail.measure(points[last.point..]).distance,
   }
 }
 
-spec fn is_plan_for(planned: Itinerary, document: Document, tolerance: Int) -> Bool {
+spec fn is_plan_for(
+  planned: Itinerary,
+  document: Document,
+  tolerance: Int,
+  smoothing: Int,
+) -> Bool {
   (points, route) = (document.points, planned.visits.map(visit => visit.stop))
   (start, end) = (route[0].point, route[route.size - 1].point)
   stops.is_route(route, points, document.waypoints, tolerance)
     and are_labeled(planned.visits, document.waypoints)
     and (every i, leg in planned.legs {
-      trail.describes(leg, points[route[i].point..=route[i + 1].point])
+      trail.describes(leg, points[route[i].point..=route[i + 1].point], smoothing)
     })
-    and trail.add_up_to(planned.legs, points[start..=end])
+    and trail.add_up_to(planned.legs, points[start..=end], smoothing)
+    and planned.smoothing == smoothing
     and planned.distance_before == trail.walked(points[..=start])
     and planned.distance_after == trail.walked(points[end..])
     and planned.title == document.title
@@ -136,7 +149,7 @@ fn why_left_off(waypoint: Waypoint, points: [Point], tolerance: Millimeters) -> 
   "waypoint \"{name}\" is {how_far} (the tolerance is {(tolerance / 1000).with_commas()} m)"
 }
 
-fn legs_between(route: [Stop], points: [Point]) -> List<Measure> {
+fn legs_between(route: [Stop], points: [Point], smoothing: Millimeters) -> List<Measure> {
   proved require route.size >= 2
   proved require every j in 0..route.size {
     every i in 0..j { route[i].point <= route[j].point }
@@ -145,15 +158,15 @@ fn legs_between(route: [Stop], points: [Point]) -> List<Measure> {
   proved require every stop in route { stop.point < points.size }
   claim result.size == route.size - 1
   claim every i, leg in result {
-    trail.describes(leg, points[route[i].point..=route[i + 1].point])
+    trail.describes(leg, points[route[i].point..=route[i + 1].point], smoothing)
   }
 
-  claim trail.add_up_to(result, points[route[0].point..=route[route.size - 1].point])
+  claim trail.add_up_to(result, points[route[0].point..=route[route.size - 1].point], smoothing)
 
   var legs = List<Measure>()
   for i in 1..route.size {
     proof trail.legs_add_up(points, route[0].point, route[i - 1].point, route[i].point)
-    legs.push(trail.measure(points[route[i - 1].point..=route[i].point]))
+    legs.push(trail.measure(points[route[i - 1].point..=route[i].point], smoothing))
   }
 
   legs

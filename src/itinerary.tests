@@ -25,7 +25,8 @@ fn walk(track: [Int], waypoints: [(Str, Int)]) -> Document {
 
 test "legs run from each stop to the next, and the ends of the track are kept apart" {
   var warnings = List<Warning>()
-  planned = plan(walk([0, 1, 2, 3, 2, 1, 0, -1], [("Top", 3), ("Gate", 1)]), 50_000, edit warnings)
+  planned =
+    plan(walk([0, 1, 2, 3, 2, 1, 0, -1], [("Top", 3), ("Gate", 1)]), 50_000, 0, edit warnings)
   expect planned.visits.map(visit => (visit.name, visit.is_repeat))
     == [("Gate", false), ("Top", false), ("Gate", true)]
   expect planned.legs
@@ -39,6 +40,7 @@ test "waypoints that are left off are reported, even if there's then no card" {
   expect plan(
     walk([0, 1], [("", 0), ("Gate", 1), ("Pub", 11)]),
     50_000,
+    0,
     edit warnings,
   ) fails :too_few_stops
   expect warnings.map(warning => "{warning.place_in_file.line}: {warning.message}") == [
@@ -51,14 +53,14 @@ test "waypoints that are left off are reported, even if there's then no card" {
 test "a rise past a stop with no elevation is in neither leg, and both say so" {
   var document = walk([0, 1, 2], [("Gate", 0), ("Hut", 1), ("Top", 2)]), warnings = List<Warning>()
   document.points[1].elevation = none
-  legs = plan(document, 50_000, edit warnings).legs
+  legs = plan(document, 50_000, 0, edit warnings).legs
   expect legs == List.filled(2, Measure { distance: step, is_climb_incomplete: true })
   expect total(legs) == Measure { distance: 2 * step, is_climb_incomplete: true }
 }
 
 test "waypoints alone make no card" {
   var warnings = List<Warning>()
-  expect plan(walk([], [("Gate", 0), ("Top", 1)]), 50_000, edit warnings) fails :no_track
+  expect plan(walk([], [("Gate", 0), ("Top", 1)]), 50_000, 0, edit warnings) fails :no_track
 }
 
 test "the total keeps every leg's marks" {

@@ -9,26 +9,30 @@ import ./itinerary
 
 // No two places are much further apart than this.
 type ToleranceMeters = Int where 0 <= it <= 20_000_000
+type SmoothingMeters = Int where 0 <= it <= 100
 
 // Validates a GPX 1.1 file, and prints the distance and climb from each named stop to the next.
 data Options {
   file: cli.FileOrDash,             // the GPX file, or - for standard input
   tolerance: ToleranceMeters = 50,  // how far a waypoint may be from a track point
+  smooth: SmoothingMeters = 0,      // ignore smaller changes of height; try 10 for a recording
 }
 
-Options is cli.Cli { file as "FILE", tolerance as "-t --tolerance METERS" }
+Options is cli.Cli {
+  file as "FILE", tolerance as "-t --tolerance METERS", smooth as "--smooth METERS"
+}
 
 const invalid_file: u8 = 1
 const io_failed: u8 = 2  // A wrong command line gets this code too.
 const no_card: u8 = 3
 
 fn main() -> u8 {
-  // The card is made from the file that was read, at the tolerance that was asked for.
+  // The card is made from the file that was read, with the tolerance and smoothing asked for.
   claim before gpx.parse(file) { io.Reader.read_all returned file }
-  claim before itinerary.plan(document, tolerance, _) {
+  claim before itinerary.plan(document, tolerance, smoothing, _) {
     (any gpx.parse(_) returned parsed { identical(parsed, document) })
       and any cli.read<Options>(_, _, _, _, _) returned options {
-        tolerance == options.tolerance * 1000
+        tolerance == options.tolerance * 1000 and smoothing == options.smooth * 1000
       }
   }
 
@@ -41,7 +45,7 @@ fn main() -> u8 {
   claim after io.reader_or_stdin(_) returned _ { io.Reader.read_all called }
   claim after io.Reader.read_all(_, _) returned _ { gpx.parse called }
   claim after gpx.parse(_) returned _ { itinerary.plan called }
-  claim after itinerary.plan(_, _, _) returned _ {
+  claim after itinerary.plan(_, _, _, _) returned _ {
     print_card called or (print_warnings failed _ and result == io_failed)
   }
 
@@ -60,7 +64,7 @@ fn main() -> u8 {
   }
 
   claim after print_card(_) failed _ { result == io_failed }
-  claim after itinerary.plan(_, _, _) failed _ { result == no_card }
+  claim after itinerary.plan(_, _, _, _) failed _ { result == no_card }
   claim after gpx.parse(_) failed scan.ParseError { line, column, .. } {
     result == invalid_file and print_located(place: scan.Position { line, column }) called
   }
@@ -78,7 +82,8 @@ fn main() -> u8 {
   }
 
   var warnings = copy document.warnings
-  planned = itinerary.plan(document, options.tolerance * 1000, edit warnings) catch e {
+  (tolerance, smoothing) = (options.tolerance * 1000, options.smooth * 1000)
+  planned = itinerary.plan(document, tolerance, smoothing, edit warnings) catch e {
     print_warnings(name, warnings) catch _ {}  // There's no card to mislead anyone.
     message = "{name}: the file is valid, but there's no card, because {e.reason}"
     return io.report(no_card, "{unquoted_line(message)}")

@@ -248,3 +248,81 @@ test "an encoding's name isn't quoted unless it's ASCII" with scenarios {
       == refusal("1:31", "the name of an encoding has to be ASCII")
   })
 }
+
+// A walk along the equator. Each stop is a longitude and a name, and each point of a segment is a
+// longitude and an elevation, which is left out if it's empty.
+fn walk_file(stops: [(Str, Str)], segments: [List<(Str, Str)>]) -> Text {
+  var file = "{header}\n"
+  for (lon, name) in stops {
+    file += "<wpt lat='0' lon='{lon}'><name>{name}</name></wpt>\n"
+  }
+
+  file += "<trk>\n"
+  for segment in segments {
+    file += "<trkseg>\n"
+    for (lon, elevation) in segment {
+      ele = if elevation.is_empty() { "" } else { "<ele>{elevation}</ele>" }
+      file += "<trkpt lat='0' lon='{lon}'>{ele}</trkpt>\n"
+    }
+
+    file += "</trkseg>\n"
+  }
+
+  file + "</trk></gpx>\n"
+}
+
+test "smoothing leaves out small changes, and says so" with scenarios {
+  input = walk_file(
+    [("0", "Gate"), ("0.008", "Cairn"), ("0.012", "Hut")],
+    [
+      [
+        ("0", "100"),
+        ("0.001", "106"),
+        ("0.002", "101"),
+        ("0.003", "110"),
+        ("0.004", "100.1"),
+        ("0.005", "125"),
+        ("0.006", "115"),
+        ("0.007", "121"),
+        ("0.008", "118"),
+        ("0.009", "127"),
+        ("0.01", "119"),
+        ("0.011", "126"),
+        ("0.012", "117"),
+      ],
+    ],
+  )
+  stdout = """
+    Trail card
+    ==========
+
+             Distance     Climb
+      1. Gate
+      |       0.89 km      28 m
+      2. Cairn
+      |       0.44 km       0 m
+      3. Hut
+    ---------------------------
+    Total     1.33 km      28 m
+
+    Climb is smoothed: changes of less than 10 m may be left out.
+
+    """
+  with_tool(() => {
+    expect run_command("- --smooth 10", input: input) == CommandResult { stdout }
+    expect run_command("- --smooth 0", input: input) == run_command("-", input: input)
+    expect run_command("- --smooth 100", input: input).stdout.contains("1.33 km      18 m\n")
+  })
+}
+
+fn usage_error(message: Str) -> CommandResult {
+  CommandResult { exit_code: 2, stderr: "trailcard: {message} (see --help)\n" }
+}
+
+test "smoothing is a whole number of meters, from 0 to 100" with scenarios {
+  with_tool(() => {
+    expect run_command("ridge.gpx --smooth 101") == usage_error("--smooth must be 0 to 100")
+    expect run_command("ridge.gpx --smooth -1") == usage_error("--smooth must be 0 to 100")
+    expect run_command("ridge.gpx --smooth 2.5") == usage_error("--smooth has to be an integer")
+  })
+}

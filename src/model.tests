@@ -32,11 +32,15 @@ type Label = unique_name | shared_name | blank_name | no_name
 type Sign { mark: Mark, label: Label, no_data: NoData? }
 type ToleranceMeters = Int where 0 <= it <= 250
 
+// No two elevations are more than 9 m apart, so more smoothing than this would do the same.
+type SmoothingMeters = Int where 0 <= it <= 10
+
 type Walk {
   region: Region,
   segments: List<Segment>,
   waypoints: List<Sign>,
   tolerance: ToleranceMeters?,
+  smooth: SmoothingMeters?,
 }
 
 fn Region.place(self, mark: Mark) -> Place {
@@ -164,7 +168,15 @@ fn Walk.figures(self, from: Int, to: Int) -> Figures {
       sum.millimeters += @region.millimeters(piece[i - 1].mark, piece[i].mark)
     }
 
-    for i in 1..known.size { sum.decimeters += max(known[i] - known[i - 1], 0) }
+    var kept = List<Int>()
+    for i, height in known {
+      is_end = i == 0 or i == known.size - 1
+      if is_end or (height - kept[kept.size - 1]).abs() >= (@smooth else 0) * 10 {
+        kept.push(height)
+      }
+    }
+
+    for i in 1..kept.size { sum.decimeters += max(kept[i] - kept[i - 1], 0) }
     if piece.size > 1 and known.size < piece.size { sum.is_short = true }
   }
 
@@ -224,6 +236,10 @@ fn Walk.card(self, route: [(Int, Int)], point_count: Int) -> Text {
 
   if after.millimeters >= 5000 {
     notes += "Not counted: {after.kilometers()} of track after the last stop.\n"
+  }
+
+  if @smooth is some(meters) and meters > 0 {
+    notes += "Climb is smoothed: changes of less than {meters} m may be left out.\n"
   }
 
   if notes == "" { card } else { card + "\n" + notes }
@@ -287,10 +303,17 @@ fn Walk.expected(self) -> CommandResult {
   CommandResult { stdout: @card(route, point_count), stderr }
 }
 
+fn Walk.arguments(self) -> Text {
+  var arguments = "-"
+  if @tolerance is some(meters) { arguments += " --tolerance {meters}" }
+  if @smooth is some(meters) { arguments += " --smooth {meters}" }
+  arguments
+}
+
 test "the card, the warnings and the exit code match the model" (walk: Walk) with scenarios {
-  arguments = if walk.tolerance is some(meters) { "- --tolerance {meters}" } else { "-" }
   scenarios.run(main.main, autostart: false, () => {
-    expect run_command(arguments, input: walk.marked_file().replace("^", "")) == walk.expected()
+    expect run_command(walk.arguments(), input: walk.marked_file().replace("^", ""))
+      == walk.expected()
   })
 }
 

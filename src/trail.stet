@@ -17,13 +17,18 @@ pub data Measure {
 
 // Where elevations are missing, the climb is counted from the known one before them to the known
 // one after them in the same segment, which is the least that the walker can have climbed.
-pub fn measure(points: [Point]) -> Measure {
-  claim describes(result, points)
+//
+// A stretch is the part of the points in one segment. Its climb is counted between its first known
+// elevation, each later one that's at least `smoothing` from the last one kept, and its last.
+pub fn measure(points: [Point], smoothing: Millimeters = 0) -> Measure {
+  claim describes(result, points, smoothing)
 
   var total = Measure {}
-  var last_known: Elevation? = none
+  var last_known: Elevation? = none, last_kept: Elevation? = none
   for at, point in points {
     invariant last_known == latest_elevation(points[..at])
+    invariant last_kept == latest_kept(points[..at], smoothing)
+    invariant total.climb + rise(last_kept, last_known) == smoothed_climb(points[..at], smoothing)
 
     if at > 0 {
       previous = points[at - 1]
@@ -34,34 +39,47 @@ pub fn measure(points: [Point]) -> Measure {
         }
       } else {
         total.gaps += 1
+        total.climb += height_gained(last_kept, last_known)
         last_known = none
+        last_kept = none
       }
     }
 
     if point.elevation is some(elevation) {
-      if last_known is some(earlier) and elevation > earlier { total.climb += elevation - earlier }
       last_known = elevation
+      if last_kept is not some(kept) or (elevation - kept).abs() >= smoothing {
+        total.climb += height_gained(last_kept, elevation)
+        last_kept = elevation
+      }
     }
   }
 
+  total.climb += height_gained(last_kept, last_known)
   total
 }
 
-pub spec fn describes(measured: Measure, points: [Point]) -> Bool {
+fn height_gained(from: Elevation?, to: Elevation?) -> Millimeters {
+  if from is some(low) and to is some(high) and high > low { high - low } else { 0 }
+}
+
+pub spec fn describes(measured: Measure, points: [Point], smoothing: Int) -> Bool {
   measured.distance == walked(points)
-    and measured.climb == known_climb(points)
+    and measured.climb == smoothed_climb(points, smoothing)
     and measured.gaps == gap_count(points)
     and measured.is_climb_incomplete == lacks_elevation(points)
 }
 
 // Whether no stretch of the points is lost from the legs, or counted twice. If a stop has no
 // elevation, the rise past it is in neither of its legs, so an incomplete climb may add up to less.
-pub spec fn add_up_to(legs: [Measure], points: [Point]) -> Bool {
+// So may a smoothed one.
+pub spec fn add_up_to(legs: [Measure], points: [Point], smoothing: Int) -> Bool {
   legs.sum(leg => leg.distance) == walked(points)
     and legs.sum(leg => leg.gaps) == gap_count(points)
     and legs.any(leg => leg.is_climb_incomplete) == lacks_elevation(points)
     and legs.sum(leg => leg.climb) <= known_climb(points)
-    and (lacks_elevation(points) or legs.sum(leg => leg.climb) == known_climb(points))
+    and (smoothing > 0
+      or lacks_elevation(points)
+      or legs.sum(leg => leg.climb) == known_climb(points))
 }
 
 // The length of the steps that stay within a segment.
@@ -104,6 +122,30 @@ pub spec fn known_climb(points: [Point]) -> Int {
   earlier = points[..points.size - 1]
   known_climb(earlier)
     + if from.segment == to.segment { rise(latest_elevation(earlier), to.elevation) } else { 0 }
+}
+
+// The last elevation in the last segment that smoothing keeps, if the segment goes on.
+spec fn latest_kept(points: [Point], smoothing: Int) -> Elevation? {
+  last = try points.last()
+  [.., from, to] = points else return last.elevation
+  if from.segment != to.segment { return to.elevation }
+  kept = latest_kept(points[..points.size - 1], smoothing) else return to.elevation
+  if to.elevation is some(next) and (next - kept).abs() >= smoothing { next } else { kept }
+}
+
+// The sum of the rises between the elevations that smoothing keeps. A stretch's last known one is
+// always among them, so each new one takes the place of the one that was kept just for being last.
+pub spec fn smoothed_climb(points: [Point], smoothing: Int) -> Int {
+  [.., from, to] = points else return 0
+  earlier = points[..points.size - 1]
+  if from.segment != to.segment or to.elevation is none {
+    return smoothed_climb(earlier, smoothing)
+  }
+
+  kept = latest_kept(earlier, smoothing)
+  smoothed_climb(earlier, smoothing)
+    - rise(kept, latest_elevation(earlier))
+    + rise(kept, to.elevation)
 }
 
 // Two runs of points with a gap between them measure just what they do apart, however far apart

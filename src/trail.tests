@@ -35,3 +35,25 @@ test "the last known elevation isn't carried over a gap" {
   expect measure([point(0, 100), point(9, none, 1), point(10, 900, 1)])
     == Measure { distance: step, gaps: 1, is_climb_incomplete: true }
 }
+
+fn smoothed(meters: [Int?], by: Int) -> Int {
+  measure(List.filled_by(meters.size, i => point(i, meters[i])), by * 1000).climb / 1000
+}
+
+test "smoothing keeps a change of just its size, up or down, and drops a smaller one" {
+  expect smoothed([100, 110, 100], 10) == 10
+  expect smoothed([100, 109, 100], 10) == 0
+  expect smoothed([100, 90, 100], 10) == 10
+  expect smoothed([100, 91, 100], 10) == 0
+}
+
+test "smoothing goes by the last elevation kept, so small steps add up" {
+  expect smoothed([100, 104, 108, 112, 100], 10) == 12
+  expect smoothed([100, 108, none, 112, 100], 10) == 12
+}
+
+test "smoothing keeps the first and last known elevations of each stretch" {
+  expect smoothed([none, 100, 108, 103, none], 10) == 3
+  expect measure([point(0, 100), point(1, 104), point(5, 106, 1), point(6, 109, 1)], 10_000)
+    == Measure { distance: 2 * step, climb: 7000, gaps: 1 }
+}
