@@ -2,7 +2,7 @@
 import decimal
 import printf
 import unicode
-import ./geo { Millimeters }
+import ./geo { Millimeters, hundredths_of_km, whole_meters }
 import ./itinerary { Itinerary, Visit }
 import ./trail { Measure }
 
@@ -93,7 +93,7 @@ fn figures(label: Str, leg: Measure) -> Text {
   claim result.contains(kilometers(leg.distance))
   claim result.bytes.ends_with(" " + climb_text(leg) + marks_text(leg) + "\n")
 
-  meters = leg.climb.mul_div(1, 1000, :half_up) else never
+  meters = whole_meters(leg.climb)
 
   // "0 m" would read as a flat walk.
   climb = if leg.is_climb_incomplete and meters == 0 { "unknown" } else { "{meters} m" }
@@ -136,9 +136,3 @@ fn not_counted(distance: Millimeters, place: Str) -> Text {
 }
 
 fn kilometers(distance: Millimeters) -> Text { "{decimal.text(hundredths_of_km(distance), 2)} km" }
-
-fn hundredths_of_km(distance: Millimeters) -> Int {
-  claim distance - 5000 < result * 10_000 <= distance + 5000
-
-  distance.mul_div(1, 10_000, :half_up) else never
-}

@@ -6,6 +6,20 @@ pub type Longitude = F64 where -180.0 <= it <= 180.0
 // Lengths are whole millimeters, so that adding them up is exact.
 pub type Millimeters = Int where it >= 0
 
+// A distance as the card prints it.
+pub fn hundredths_of_km(distance: Millimeters) -> Int {
+  claim distance - 5000 < result * 10_000 <= distance + 5000
+
+  distance.mul_div(1, 10_000, :half_up) else never
+}
+
+// A climb as the card prints it.
+pub fn whole_meters(climb: Millimeters) -> Int {
+  claim climb - 500 < result * 1000 <= climb + 500
+
+  climb.mul_div(1, 1000, :half_up) else never
+}
+
 // The mean radius, as the IUGG defines it.
 const earth_radius_mm = 6_371_008_800.0
 

@@ -1,0 +1,41 @@
+const usual = Speed { pace: Pace { tenths: 40 }, climb_rate: 600 }
+
+fn minutes_for(distance: Int, climb: Int, speed: Speed = usual) -> Int {
+  leg_time(Measure { distance, climb }, speed).minutes
+}
+
+test "a leg takes its distance at the pace, plus its climb at the rate" {
+  expect minutes_for(0, 0) == 0
+  expect minutes_for(4_000_000, 0) == 60
+  expect minutes_for(0, 600_000) == 60
+  expect minutes_for(6_000_000, 300_000) == 120
+}
+
+test "the exact sum is rounded up, once" {
+  expect minutes_for(10_000, 0) == 1
+  expect minutes_for(100_000, 5000) == 2  // 1.5 and 0.5 minutes
+  expect minutes_for(100_000, 6000) == 3
+
+  // In floating point, 1.1 / 3.3 is a little more than a third.
+  expect minutes_for(1_100_000, 75_000, Speed { pace: Pace { tenths: 33 }, climb_rate: 450 }) == 30
+}
+
+test "the time comes from the figures as they're printed" {
+  expect minutes_for(4_004_999, 600_499) == 120
+  expect minutes_for(4_005_000, 600_000) == 121
+  expect minutes_for(4_000_000, 600_500) == 121
+}
+
+test "a gap or an incomplete climb marks its leg, the total and every later arrival" {
+  plain = Measure { distance: 2_000_000 }
+  doubtful = each(Measure { ..plain, gaps: 1 }, Measure { ..plain, is_climb_incomplete: true })
+  times = plan([plain, doubtful, plain, plain], 540, usual)
+  expect times.legs.map(time => time.may_be_more) == [false, true, false, false]
+  expect times.arrivals.map(time => (time.minutes, time.may_be_more))
+    == [(540, false), (570, false), (600, true), (630, true), (660, true)]
+  expect times.total() == Time { minutes: 120, may_be_more: true }
+}
+
+test "the total is the sum of the rounded times" {
+  expect plan(List.filled(3, Measure { distance: 10_000 }), 0, usual).total() == Time { minutes: 3 }
+}
