@@ -4,11 +4,13 @@ import printf
 import unicode
 import ./geo { Millimeters, hundredths_of_km, whole_meters }
 import ./itinerary { Itinerary, Visit }
+import ./timetable { Time, TimeOfDay, Timetable, minutes_per_day }
 import ./trail { Measure }
 
 const label_width = 5
 const distance_width = 12
 const climb_width = 10
+const time_width = 10
 
 const gap_note = """
   GAP: the recording breaks off. No distance or climb is counted across
@@ -22,42 +24,54 @@ const incomplete_note = """
 
   """
 
-pub fn render(planned: Itinerary) -> Text {
+const longer_note = ">: the time leaves out a gap or unknown climb, so allow longer.\n"
+
+// The card is timed if there's a timetable.
+pub fn render(planned: Itinerary, times: Timetable? = none) -> Text {
+  require times is not some(timed) or timed.legs.size == planned.legs.size
+
   // Each leg's row is on the card, between the names of its own two stops.
   claim every i, leg in planned.legs {
     result.contains(
-      stop_line(planned.visits, i) + figures("  |", leg) + stop_line(planned.visits, i + 1)
+      stop_lines(planned.visits, times, i)
+        + figures("  |", leg, times?.legs[i])
+        + stop_lines(planned.visits, times, i + 1)
     )
   }
 
-  claim result.contains(figures("Total", itinerary.total(planned.legs)))
+  claim result.contains(figures("Total", itinerary.total(planned.legs), times?.total()))
   claim if planned.legs.any(leg => leg.gaps > 0) { result.contains(gap_note) }
   claim if planned.legs.any(leg => leg.is_climb_incomplete) { result.contains(incomplete_note) }
 
   title = printf.replace_control_chars(planned.title else "Trail card")
   var card = "{title}\n{"=".repeat(unicode.display_width(title))}\n\n"
-  card.add(columns("", "Distance", "Climb") + "\n")
-  card.add(stop_line(planned.visits, 0))
+  heading = columns("", "Distance", "Climb") + if times is none { "" } else { time_column("Time") }
+  card.add(heading + "\n")
+  card.add(stop_lines(planned.visits, times, 0))
   for index, leg in planned.legs {
-    invariant card.ends_with(stop_line(planned.visits, index))
+    invariant card.ends_with(stop_lines(planned.visits, times, index))
     invariant every i in 0..index {
       card.contains(
-        stop_line(planned.visits, i)
-          + figures("  |", planned.legs[i])
-          + stop_line(planned.visits, i + 1)
+        stop_lines(planned.visits, times, i)
+          + figures("  |", planned.legs[i], times?.legs[i])
+          + stop_lines(planned.visits, times, i + 1)
       )
     }
 
-    card.add(figures("  |", leg))
-    card.add(stop_line(planned.visits, index + 1))
+    card.add(figures("  |", leg, times?.legs[index]))
+    card.add(stop_lines(planned.visits, times, index + 1))
   }
 
   total = itinerary.total(planned.legs)
-  card.add("-".repeat(label_width + distance_width + climb_width) + "\n")
-  card.add(figures("Total", total))
+  card.add("-".repeat(heading.size) + "\n")
+  card.add(figures("Total", total, times?.total()))
 
-  notes = footnotes(planned, total)
+  notes = footnotes(planned, total) + time_notes(times)
   if notes.is_empty() { card } else { "{card}\n{notes}" }
+}
+
+fn stop_lines(visits: [Visit], times: Timetable?, index: Size) -> Text {
+  stop_line(visits, index) + if times is some(timed) { clock_line(timed, index) } else { "" }
 }
 
 // Each name has a line to itself, so that a long one can't push the figures off the page.
@@ -66,6 +80,22 @@ fn stop_line(visits: [Visit], index: Size) -> Text {
 
   again = if visits[index].is_repeat { " (again)" } else { "" }
   "{"{index + 1}".pad_start(3)}. {printf.replace_control_chars(visits[index].name)}{again}\n"
+}
+
+fn clock_line(times: Timetable, index: Size) -> Text {
+  "     {if index == 0 { "leave" } else { "arrive" }} {clock(times.arrivals[index])}\n"
+}
+
+fn clock(time: Time) -> Text {
+  day = time.minutes / minutes_per_day + 1
+  var text = TimeOfDay { minutes: time.minutes % minutes_per_day }.text()
+  if day > 1 { text.add(" (day {day})") }
+  if time.may_be_more { text.add(" or later") }
+  text
+}
+
+fn duration(time: Time) -> Text {
+  "{if time.may_be_more { ">" } else { "" }}{time.minutes / 60}h{(time.minutes % 60).zero_pad(2)}"
 }
 
 // The climb is to the nearest meter, and a climb that may be short never reads as flat.
@@ -89,9 +119,11 @@ spec fn marks_text(leg: Measure) -> [u8] {
   }
 }
 
-fn figures(label: Str, leg: Measure) -> Text {
+fn figures(label: Str, leg: Measure, time: Time? = none) -> Text {
   claim result.contains(kilometers(leg.distance))
-  claim result.bytes.ends_with(" " + climb_text(leg) + marks_text(leg) + "\n")
+  claim result.bytes.ends_with(
+    " " + climb_text(leg) + time_cell(time).bytes + marks_text(leg) + "\n"
+  )
 
   meters = whole_meters(leg.climb)
 
@@ -102,7 +134,7 @@ fn figures(label: Str, leg: Measure) -> Text {
   if leg.gaps > 0 { marks.push(leg.gaps.with_noun("GAP", "GAPS")) }
   if leg.is_climb_incomplete { marks.push("CLIMB INCOMPLETE") }
 
-  row = columns(label, kilometers(leg.distance), climb)
+  row = columns(label, kilometers(leg.distance), climb) + time_cell(time)
   if marks.is_empty() { "{row}\n" } else { "{row}  {marks.join(", ")}\n" }
 }
 
@@ -111,6 +143,12 @@ fn columns(label: Str, distance: Str, climb: Str) -> Text {
     + " {distance}".pad_start(distance_width)
     + " {climb}".pad_start(climb_width)
 }
+
+fn time_cell(time: Time?) -> Text {
+  if time is some(taken) { time_column(duration(taken)) } else { "" }
+}
+
+fn time_column(text: Str) -> Text { " {text}".pad_start(time_width) }
 
 fn footnotes(planned: Itinerary, total: Measure) -> Text {
   claim if total.gaps > 0 { result.contains(gap_note) }
@@ -128,6 +166,13 @@ fn footnotes(planned: Itinerary, total: Measure) -> Text {
 fn smoothing_note(smoothing: Millimeters) -> Text {
   if smoothing == 0 { return "" }
   "Climb is smoothed: changes of less than {smoothing / 1000} m may be left out.\n"
+}
+
+fn time_notes(times: Timetable?) -> Text {
+  timed = times else return ""
+  (pace, rate) = (timed.speed.pace, timed.speed.climb_rate)
+  "Times allow {pace} km/h, plus an hour for each {rate} m of climb.\n"
+    + if timed.total().may_be_more { longer_note } else { "" }
 }
 
 fn not_counted(distance: Millimeters, place: Str) -> Text {

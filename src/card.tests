@@ -79,3 +79,22 @@ test "a name can't send commands to the terminal, or turn the text around" {
   card = render(one_leg("a\u{9b}2J", "b\u{202e}c"))
   expect card.starts_with("a\u{fffd}2J\n") and card.contains("1. b\u{fffd}c\n")
 }
+
+test clock {
+  Time { minutes: 0 }                       => "00:00"
+  Time { minutes: 1439 }                    => "23:59"
+  Time { minutes: 1440 }                    => "00:00 (day 2)"
+  Time { minutes: 1460, may_be_more: true } => "00:20 (day 2) or later"
+  Time { minutes: 14_400 + 65 }             => "01:05 (day 11)"
+}
+
+test duration {
+  Time { minutes: 0 }                     => "0h00"
+  Time { minutes: 59, may_be_more: true } => ">0h59"
+  Time { minutes: 60 }                    => "1h00"
+  Time { minutes: 1625 }                  => "27h05"
+}
+
+test "a time that overflows its column is still apart from the climb" {
+  expect figures("", Measure {}, Time { minutes: 600_000_000 }).ends_with(" 0 m 10000000h00\n")
+}

@@ -6,6 +6,7 @@ import system { unquoted_line }
 import ./card
 import ./gpx
 import ./itinerary
+import ./timetable
 
 // No two places are much further apart than this.
 type ToleranceMeters = Int where 0 <= it <= 20_000_000
@@ -13,13 +14,30 @@ type SmoothingMeters = Int where 0 <= it <= 100
 
 // Validates a GPX 1.1 file, and prints the distance and climb from each named stop to the next.
 data Options {
-  file: cli.FileOrDash,             // the GPX file, or - for standard input
-  tolerance: ToleranceMeters = 50,  // how far a waypoint may be from a track point
-  smooth: SmoothingMeters = 0,      // ignore smaller changes of height; try 10 for a recording
+  file: cli.FileOrDash,              // the GPX file, or - for standard input
+  tolerance: ToleranceMeters = 50,   // how far a waypoint may be from a track point
+  smooth: SmoothingMeters = 0,       // ignore smaller changes of height; try 10 for a recording
+  start: timetable.TimeOfDay?,       // when the group leaves the first stop, for a timed card
+  pace: timetable.Pace?,             // its speed on the level (0.5 to 20) (4 by default)
+  climb_rate: timetable.ClimbRate?,  // what it climbs in an hour, which is 600 by default
 }
+  where start is not none or pace is none, "--pace needs --start",
+    start is not none or climb_rate is none, "--climb-rate needs --start"
 
 Options is cli.Cli {
-  file as "FILE", tolerance as "-t --tolerance METERS", smooth as "--smooth METERS"
+  file as "FILE",
+  tolerance as "-t --tolerance METERS",
+  smooth as "--smooth METERS",
+  start as "--start HH:MM",
+  pace as "--pace KMH",
+  climb_rate as "--climb-rate METERS"
+}
+
+fn Options.speed(self) -> timetable.Speed {
+  timetable.Speed {
+    pace: @pace else timetable.usual_speed.pace,
+    climb_rate: @climb_rate else timetable.usual_speed.climb_rate,
+  }
 }
 
 const invalid_file: u8 = 1
@@ -36,7 +54,7 @@ fn main() -> u8 {
       }
   }
 
-  claim before print_card(planned) { itinerary.plan returned planned }
+  claim before print_card(planned, _) { itinerary.plan returned planned }
   claim never uses Stdout except [print_card, cli.read, cli.report]
 
   // Each step that succeeds leads to the next.
@@ -49,12 +67,12 @@ fn main() -> u8 {
     print_card called or (print_warnings failed _ and result == io_failed)
   }
 
-  claim after print_card(_) returned _ { result == 0 }
+  claim after print_card(_, _) returned _ { result == 0 }
 
   // If there's a track, every waypoint that's left off is reported, even if there's then no card.
   // There's only a card once those reports have been written.
   claim after gpx.parse(_) returned _ { print_warnings called }
-  claim before print_card(_) { print_warnings returned _ }
+  claim before print_card(_, _) { print_warnings returned _ }
   claim before print_warnings(_, warnings) {
     any cli.read<Options>(_, _, _, _, _) returned options {
       any gpx.parse(_) returned document {
@@ -63,7 +81,7 @@ fn main() -> u8 {
     }
   }
 
-  claim after print_card(_) failed _ { result == io_failed }
+  claim after print_card(_, _) failed _ { result == io_failed }
   claim after itinerary.plan(_, _, _, _) failed _ { result == no_card }
   claim after gpx.parse(_) failed scan.ParseError { line, column, .. } {
     result == invalid_file and print_located(place: scan.Position { line, column }) called
@@ -91,17 +109,18 @@ fn main() -> u8 {
 
   // Without its warnings, a card that lacks a stop would look complete.
   print_warnings(name, warnings) catch _ { return io_failed }
-  print_card(planned) catch e {
+  times = options.start.map(start => timetable.plan(planned.legs, start, options.speed()))
+  print_card(planned, times) catch e {
     return io.report(io_failed, "trailcard: the card is incomplete: {e}")
   }
 
   0
 }
 
-fn print_card(planned: itinerary.Itinerary) {
-  claim if succeeds { io.printed() == card.render(planned).bytes }
+fn print_card(planned: itinerary.Itinerary, times: timetable.Timetable?) {
+  claim if succeeds { io.printed() == card.render(planned, times).bytes }
 
-  io.with_stdout(print => print(card.render(planned)))
+  io.with_stdout(print => print(card.render(planned, times)))
 }
 
 // The reader's warnings come first, and then one for each waypoint that's left off.

@@ -326,3 +326,69 @@ test "smoothing is a whole number of meters, from 0 to 100" with scenarios {
     expect run_command("ridge.gpx --smooth 2.5") == usage_error("--smooth has to be an integer")
   })
 }
+
+test "a timed card goes by the smoothed climb, and marks all that follows a gap" with scenarios {
+  stops = [("0", "Gate"), ("0.02", "Ford"), ("0.04", "Col"), ("0.05", "Hut")]
+  input = walk_file(stops, [
+    [("0", "100"), ("0.004", "108"), ("0.008", "104")],
+    [
+      ("0.012", "400"),
+      ("0.016", "407"),
+      ("0.02", "403"),
+      ("0.025", "409"),
+      ("0.03", "-9999"),
+      ("0.04", "402"),
+      ("0.05", "502"),
+    ],
+  ])
+  stdout = """
+    Trail card
+    ==========
+
+             Distance     Climb      Time
+      1. Gate
+         leave 08:15
+      |       1.78 km       7 m     >0h28  1 GAP
+      2. Ford
+         arrive 08:43 or later
+      |       2.22 km   unknown     >0h34  CLIMB INCOMPLETE
+      3. Col
+         arrive 09:17 or later
+      |       1.11 km     100 m      0h27
+      4. Hut
+         arrive 09:44 or later
+    -------------------------------------
+    Total     5.11 km     107 m     >1h29  1 GAP, CLIMB INCOMPLETE
+
+    GAP: the recording breaks off. No distance or climb is counted across
+      the break, so the real leg may be longer and climb more.
+    CLIMB INCOMPLETE: some elevations are missing. The figure comes from
+      the known ones alone, so the real climb may be more.
+    Climb is smoothed: changes of less than 10 m may be left out.
+    Times allow 4.0 km/h, plus an hour for each 600 m of climb.
+    >: the time leaves out a gap or unknown climb, so allow longer.
+
+    """
+  with_tool(() => {
+    expect run_command("- --smooth 10 --start 08:15", input: input)
+      == CommandResult { stdout, stderr: "<stdin>:17:27: {no_data_warning}" }
+  })
+}
+
+test "a wrong start, pace or climb rate is refused before the file is read" with scenarios {
+  (arguments, message) = each(
+    ("--start 24:00", "--start must be HH:MM, from 00:00 to 23:59"),
+    ("--start 9:00", "--start must be HH:MM, from 00:00 to 23:59"),
+    ("--start 09:00 --pace 0.4", "--pace must be 0.5 to 20, with one decimal place at most"),
+    ("--start 09:00 --pace 4.25", "--pace must be 0.5 to 20, with one decimal place at most"),
+    ("--start 09:00 --climb-rate 99", "--climb-rate must be 100 to 2000"),
+    ("--start 09:00 --climb-rate 2001", "--climb-rate must be 100 to 2000"),
+    ("--start 09:00 --climb-rate 600.0", "--climb-rate has to be an integer"),
+    ("--pace 5", "--pace needs --start"),
+    ("--pace 4", "--pace needs --start"),
+    ("--climb-rate 600", "--climb-rate needs --start"),
+  )
+  with_tool(() => {
+    expect run_command("ridge.gpx {arguments}") == usage_error(message)
+  })
+}

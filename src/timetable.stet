@@ -1,14 +1,54 @@
 // Works out how long each leg takes, and when the group is at each stop.
+import decimal
 import ./geo
 import ./trail { Measure }
 
+pub const minutes_per_day = 24 * 60
+
+type MinuteOfDay = Int where 0 <= it < minutes_per_day
+pub data TimeOfDay { minutes: MinuteOfDay }
+
+pub TimeOfDay is Shown {
+  fn text(self) -> Text {
+    "{(@minutes / 60).zero_pad(2)}:{(@minutes % 60).zero_pad(2)}"
+  }
+}
+
+pub TimeOfDay is FromText {
+  misfit = "must be HH:MM, from 00:00 to 23:59"
+
+  fn read(text: Str) -> TimeOfDay? {
+    (hh, some(mm)) = text.cut(':') else return none
+    if hh.size != 2 or mm.size != 2 { return none }
+    (hour, minute) = (try hh.parse_digits_max(10, 23), try mm.parse_digits_max(10, 59))
+    TimeOfDay { minutes: hour * 60 + minute }
+  }
+}
+
 type TenthsOfKmh = Int where 5 <= it <= 200
 pub data Pace { tenths: TenthsOfKmh }
+
+pub Pace is Shown {
+  fn text(self) -> Text { decimal.text(@tenths, 1) }
+}
+
+pub Pace is FromText {
+  misfit = "must be 0.5 to 20, with one decimal place at most"
+
+  fn read(text: Str) -> Pace? {
+    (whole, fraction) = text.cut('.')
+    tenth = fraction else "0"
+    if whole.is_empty() or tenth.size != 1 { return none }
+    Pace { tenths: try TenthsOfKmh.of(try "{whole}{tenth}".parse_digits(10)) }
+  }
+}
 
 // In meters an hour.
 pub type ClimbRate = Int where 100 <= it <= 2000
 
 pub data Speed { pace: Pace, climb_rate: ClimbRate }
+
+pub const usual_speed = Speed { pace: Pace { tenths: 40 }, climb_rate: 600 }
 
 type Minutes = Int where it >= 0
 
@@ -19,8 +59,8 @@ pub data Time { minutes: Minutes, may_be_more: Bool = false }
 pub data Timetable { speed: Speed, legs: List<Time>, arrivals: List<Time> }
   where arrivals.size == legs.size + 1
 
-pub fn plan(legs: [Measure], start: Minutes, speed: Speed) -> Timetable {
-  var times = List<Time>(), clock = Time { minutes: start }
+pub fn plan(legs: [Measure], start: TimeOfDay, speed: Speed) -> Timetable {
+  var times = List<Time>(), clock = Time { minutes: start.minutes }
   var arrivals: List<Time> = [clock]
   for leg in legs {
     time = leg_time(leg, speed)

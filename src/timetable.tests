@@ -1,6 +1,6 @@
-const usual = Speed { pace: Pace { tenths: 40 }, climb_rate: 600 }
+const nine = TimeOfDay { minutes: 540 }
 
-fn minutes_for(distance: Int, climb: Int, speed: Speed = usual) -> Int {
+fn minutes_for(distance: Int, climb: Int, speed: Speed = usual_speed) -> Int {
   leg_time(Measure { distance, climb }, speed).minutes
 }
 
@@ -29,7 +29,7 @@ test "the time comes from the figures as they're printed" {
 test "a gap or an incomplete climb marks its leg, the total and every later arrival" {
   plain = Measure { distance: 2_000_000 }
   doubtful = each(Measure { ..plain, gaps: 1 }, Measure { ..plain, is_climb_incomplete: true })
-  times = plan([plain, doubtful, plain, plain], 540, usual)
+  times = plan([plain, doubtful, plain, plain], nine, usual_speed)
   expect times.legs.map(time => time.may_be_more) == [false, true, false, false]
   expect times.arrivals.map(time => (time.minutes, time.may_be_more))
     == [(540, false), (570, false), (600, true), (630, true), (660, true)]
@@ -37,5 +37,29 @@ test "a gap or an incomplete climb marks its leg, the total and every later arri
 }
 
 test "the total is the sum of the rounded times" {
-  expect plan(List.filled(3, Measure { distance: 10_000 }), 0, usual).total() == Time { minutes: 3 }
+  expect plan(List.filled(3, Measure { distance: 10_000 }), nine, usual_speed).total()
+    == Time { minutes: 3 }
 }
+
+test "a time of day has two digits each for its hour and minute" {
+  (hour, minute) = (each(0..=24), each(0, 9, 59, 60))
+  expect TimeOfDay.read("{hour.zero_pad(2)}:{minute.zero_pad(2)}")?.minutes
+    == if hour < 24 and minute < 60 { hour * 60 + minute } else { none }
+}
+
+expect TimeOfDay.read(
+  each("", "9:00", "09:0", "0900", "009:00", "09:00:00", "+9:00", "09:-0", " 9:00", "09.00", "é:é")
+) is none
+
+test "a pace is from 0.5 to 20" {
+  tenths = each(0..=210)
+  expected = if 5 <= tenths <= 200 { tenths } else { none }
+  expect Pace.read("{tenths / 10}.{tenths % 10}")?.tenths == expected
+  if tenths % 10 == 0 { expect Pace.read("{tenths / 10}")?.tenths == expected }
+}
+
+expect Pace.read("04.5") == Pace { tenths: 45 }
+
+expect Pace.read(
+  each("", ".", "4.", ".5", "4.50", "4.25", "+4", "-4", "4,5", "1e1", "4..", "99999999999999999999")
+) is none
