@@ -1,6 +1,6 @@
 # trailcard
 
-Validates a GPX 1.1 file, and prints a card of the distance and climb from each named stop to the next.
+Validates a GPX 1.1 file, and prints a card of the distance and climb from each named stop to the next. Given a start time, it also says when you'll reach each one.
 
 Build it with `stet release -o out/trailcard`, and then:
 
@@ -37,6 +37,46 @@ Only the card goes to standard output. Warnings and errors go to standard error,
 | 2 | The command line is wrong, the file can't be read, or the card or its warnings can't be written. |
 | 3 | The file is valid, but has no track or makes fewer than two stops. |
 | 141 | The card was sent to a pipe that nobody was reading any more. |
+
+## A timed card
+`--start HH:MM` adds each leg's time, and when the group is at each stop:
+
+    $ out/trailcard examples/ridge.gpx --smooth 10 --start 09:00 --rest 3=30
+    ...
+             Distance     Climb      Time
+      1. Car park
+         leave 09:00
+      |       0.95 km      36 m      0h18
+      2. Footbridge
+         arrive 09:18
+      |       1.65 km     514 m     >1h17  CLIMB INCOMPLETE
+      3. Summit cairn
+         arrive 10:35 or later, rest 30 min, leave 11:05 or later
+      |       0.84 km       0 m     >0h13  1 GAP
+      4. Tarn
+         arrive 11:18 or later
+      |       1.72 km      12 m      0h27
+      5. Car park (again)
+         arrive 11:45 or later
+    -------------------------------------
+    Total     5.16 km     562 m     >2h15  1 GAP, CLIMB INCOMPLETE
+    ...
+    Climb is smoothed: changes of less than 10 m may be left out.
+    Times allow 4.0 km/h, plus an hour for each 600 m of climb.
+    >: the time leaves out a gap or unknown climb, so allow longer.
+
+| Option | Meaning | Range | Default |
+|-|-|-|-|
+| `--start HH:MM` | When the group leaves the first stop. The other three need it. | 00:00 to 23:59 | |
+| `--pace KMH` | Its speed on the level. | 0.5 to 20, to one decimal place | 4 |
+| `--climb-rate METERS` | What it climbs in an hour. | whole, 100 to 2000 | 600 |
+| `--rest STOP=MINUTES` | A rest at the stop with that number on the card. Give it once for each stop that has one, which can't be the first or the last. | whole, 1 to 1440 | |
+
+- **A leg's time** is its distance at the pace, plus its climb at the climb rate. It uses the figures as they're printed, with `unknown` as 0, and the sum is rounded up to a whole minute. The total is the sum of those times, without rests.
+- **A clock time** is the start, plus the legs and rests before it. Past midnight it reads `00:20 (day 2)`.
+- **A leg with a gap or an incomplete climb may take longer.** Its time and the total begin with `>`, and every clock time after it ends with `or later`.
+
+A rest at the first stop, the last or one that isn't on the card is reported after the file's warnings, with exit code 2. A file that gives no card anyway keeps its own code.
 
 ## How it measures
 - **Distance** is the haversine distance on a sphere of radius 6,371.0088 km, which is within about 0.6% of the distance on the real Earth. Slope isn't added.

@@ -83,7 +83,10 @@ fn stop_line(visits: [Visit], index: Size) -> Text {
 }
 
 fn clock_line(times: Timetable, index: Size) -> Text {
-  "     {if index == 0 { "leave" } else { "arrive" }} {clock(times.arrivals[index])}\n"
+  halt = times.halts[index]
+  if index == 0 { return "     leave {clock(halt.departure())}\n" }
+  if halt.rest == 0 { return "     arrive {clock(halt.arrival)}\n" }
+  "     arrive {clock(halt.arrival)}, rest {halt.rest} min, leave {clock(halt.departure())}\n"
 }
 
 fn clock(time: Time) -> Text {

@@ -20,9 +20,12 @@ data Options {
   start: timetable.TimeOfDay?,       // when the group leaves the first stop, for a timed card
   pace: timetable.Pace?,             // its speed on the level (0.5 to 20) (4 by default)
   climb_rate: timetable.ClimbRate?,  // what it climbs in an hour, which is 600 by default
+  rests: List<timetable.Rest>,       // rest for 1 to 1440 minutes at the stop with that number
 }
   where start is not none or pace is none, "--pace needs --start",
-    start is not none or climb_rate is none, "--climb-rate needs --start"
+    start is not none or climb_rate is none, "--climb-rate needs --start",
+    start is not none or rests.is_empty(), "--rest needs --start",
+    timetable.are_at_different_stops(rests), "--rest is given twice for one stop"
 
 Options is cli.Cli {
   file as "FILE",
@@ -30,7 +33,13 @@ Options is cli.Cli {
   smooth as "--smooth METERS",
   start as "--start HH:MM",
   pace as "--pace KMH",
-  climb_rate as "--climb-rate METERS"
+  climb_rate as "--climb-rate METERS",
+  rests as "--rest STOP=MINUTES"
+}
+
+// Returns none if the card isn't timed.
+fn Options.times_for(self, planned: itinerary.Itinerary) -> timetable.Timetable? {
+  timetable.plan(planned.legs, try @start, @speed(), @rests)
 }
 
 fn Options.speed(self) -> timetable.Speed {
@@ -41,7 +50,8 @@ fn Options.speed(self) -> timetable.Speed {
 }
 
 const invalid_file: u8 = 1
-const io_failed: u8 = 2  // A wrong command line gets this code too.
+const io_failed: u8 = 2
+const wrong_option: u8 = 2  // As cli.report returns.
 const no_card: u8 = 3
 
 fn main() -> u8 {
@@ -64,7 +74,9 @@ fn main() -> u8 {
   claim after io.Reader.read_all(_, _) returned _ { gpx.parse called }
   claim after gpx.parse(_) returned _ { itinerary.plan called }
   claim after itinerary.plan(_, _, _, _) returned _ {
-    print_card called or (print_warnings failed _ and result == io_failed)
+    print_card called
+      or (print_warnings failed _ and result == io_failed)
+      or (Options.times_for failed _ and result == wrong_option)
   }
 
   claim after print_card(_, _) returned _ { result == 0 }
@@ -109,7 +121,11 @@ fn main() -> u8 {
 
   // Without its warnings, a card that lacks a stop would look complete.
   print_warnings(name, warnings) catch _ { return io_failed }
-  times = options.start.map(start => timetable.plan(planned.legs, start, options.speed()))
+  times = options.times_for(planned) catch e {
+    message = "--rest {e.rest} can't be used, because stop {e.rest.stop} {e.reason.description}"
+    return io.report(wrong_option, "trailcard: {unquoted_line(message)}")
+  }
+
   print_card(planned, times) catch e {
     return io.report(io_failed, "trailcard: the card is incomplete: {e}")
   }

@@ -50,30 +50,84 @@ pub data Speed { pace: Pace, climb_rate: ClimbRate }
 
 pub const usual_speed = Speed { pace: Pace { tenths: 40 }, climb_rate: 600 }
 
+type RestMinutes = Int where 1 <= it <= 1440
+
+// `stop` is a number on the card, where the first is 1.
+pub data Rest { stop: Int, minutes: RestMinutes }
+
+pub Rest is Shown {
+  fn text(self) -> Text { "{@stop}={@minutes}" }
+}
+
+pub Rest is FromText {
+  misfit = "must be STOP=MINUTES, a stop's number and 1 to 1440 whole minutes"
+
+  fn read(text: Str) -> Rest? {
+    (stop, some(minutes)) = text.cut('=') else return none
+    Rest {
+      stop: try stop.parse_digits(10),
+      minutes: try RestMinutes.of(try minutes.parse_digits(10)),
+    }
+  }
+}
+
+pub fn are_at_different_stops(rests: [Rest]) -> Bool {
+  Set.of(rests.map(rest => rest.stop)).size == rests.size
+}
+
+pub data MisplacedRest { rest: Rest, reason: Misplacement }
+
+pub table Misplacement | description: Str {
+  first_stop           | "is the first"
+  last_stop            | "is the last"
+  no_such_stop         | "isn't on the card"
+}
+
 type Minutes = Int where it >= 0
 
 // How long something takes, or a clock time, which is counted from midnight on the first day.
 pub data Time { minutes: Minutes, may_be_more: Bool = false }
 
-// `legs[i]` leads from stop `i` to stop `i + 1`. The arrival at the first stop is the start.
-pub data Timetable { speed: Speed, legs: List<Time>, arrivals: List<Time> }
-  where arrivals.size == legs.size + 1
+// The arrival at the first stop is the start.
+pub data Halt { arrival: Time, rest: Minutes }
 
-pub fn plan(legs: [Measure], start: TimeOfDay, speed: Speed) -> Timetable {
-  var times = List<Time>(), clock = Time { minutes: start.minutes }
-  var arrivals: List<Time> = [clock]
-  for leg in legs {
-    time = leg_time(leg, speed)
-    clock = Time {
-      minutes: clock.minutes + time.minutes,
-      may_be_more: clock.may_be_more or time.may_be_more,
+pub fn Halt.departure(self) -> Time { Time { ..@arrival, minutes: @arrival.minutes + @rest } }
+
+// `legs[i]` leads from `halts[i]` to `halts[i + 1]`.
+pub data Timetable { speed: Speed, legs: List<Time>, halts: List<Halt> }
+  where halts.size == legs.size + 1
+
+pub fn plan(legs: [Measure], start: TimeOfDay, speed: Speed, rests: [Rest] = []) -> Timetable {
+  rest_at = rest_at_each_stop(rests, legs.size + 1)
+  var times = List<Time>()
+  var halts: List<Halt> = [Halt { arrival: Time { minutes: start.minutes }, rest: 0 }]
+  for index, leg in legs {
+    (departure, time) = (halts[index].departure(), leg_time(leg, speed))
+    arrival = Time {
+      minutes: departure.minutes + time.minutes,
+      may_be_more: departure.may_be_more or time.may_be_more,
     }
 
     times.push(time)
-    arrivals.push(clock)
+    halts.push(Halt { arrival, rest: rest_at[index + 1] })
   }
 
-  Timetable { speed, legs: times, arrivals }
+  Timetable { speed, legs: times, halts }
+}
+
+fn rest_at_each_stop(rests: [Rest], stop_count: Size) -> List<Minutes> {
+  var minutes = List<Minutes>.filled(stop_count, 0)
+  for rest in rests {
+    if misplacement(rest.stop, stop_count) is some(reason) { fail MisplacedRest { rest, reason } }
+    minutes[rest.stop - 1] += rest.minutes
+  }
+
+  minutes
+}
+
+fn misplacement(stop: Int, stop_count: Size) -> Misplacement? {
+  if stop < 1 or stop > stop_count { return :no_such_stop }
+  if stop == 1 { :first_stop } else if stop == stop_count { :last_stop } else { none }
 }
 
 // The time comes from the figures as they're printed, so that a reader can check it.

@@ -31,7 +31,7 @@ test "a gap or an incomplete climb marks its leg, the total and every later arri
   doubtful = each(Measure { ..plain, gaps: 1 }, Measure { ..plain, is_climb_incomplete: true })
   times = plan([plain, doubtful, plain, plain], nine, usual_speed)
   expect times.legs.map(time => time.may_be_more) == [false, true, false, false]
-  expect times.arrivals.map(time => (time.minutes, time.may_be_more))
+  expect times.halts.map(halt => (halt.arrival.minutes, halt.arrival.may_be_more))
     == [(540, false), (570, false), (600, true), (630, true), (660, true)]
   expect times.total() == Time { minutes: 120, may_be_more: true }
 }
@@ -62,4 +62,19 @@ expect Pace.read("04.5") == Pace { tenths: 45 }
 
 expect Pace.read(
   each("", ".", "4.", ".5", "4.50", "4.25", "+4", "-4", "4,5", "1e1", "4..", "99999999999999999999")
+) is none
+
+test "a rest delays all that follows, and isn't in the total" {
+  rests = [Rest { stop: 3, minutes: 5 }, Rest { stop: 2, minutes: 45 }]
+  times = plan(List.filled(4, Measure { distance: 2_000_000 }), nine, usual_speed, rests)
+  expect times.halts.map(halt => (halt.arrival.minutes, halt.departure().minutes))
+    == [(540, 540), (570, 615), (645, 650), (680, 680), (710, 710)]
+  expect times.total() == Time { minutes: 120 }
+}
+
+expect Rest.read("02=1440") == Rest { stop: 2, minutes: 1440 }
+expect Rest.read("0=1") == Rest { stop: 0, minutes: 1 }
+
+expect Rest.read(
+  each("", "2", "2=", "=5", "2=0", "2=1441", "2=1.5", "2=5=5", "-2=5", "2=+5", "Hut=5", "2=5,3=5")
 ) is none
