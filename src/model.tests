@@ -35,12 +35,25 @@ type ToleranceMeters = Int where 0 <= it <= 250
 // No two elevations are more than 9 m apart, so more smoothing than this would do the same.
 type SmoothingMeters = Int where 0 <= it <= 10
 
+// The stops' numbers are few, so that a rest often fits, and sometimes is at another's stop.
+type StopNumber = Int where 0 <= it <= 6
+type RestMinutes = Int where 1 <= it <= 1440
+type Pause { stop: StopNumber, minutes: RestMinutes }
+type Pauses = List<Pause> where it.size <= 2
+
+type Hour = Int where 0 <= it <= 23
+type Minute = Int where 0 <= it <= 59
+type PaceTenths = Int where 5 <= it <= 200
+type ClimbRate = Int where 100 <= it <= 2000
+type Timing { hour: Hour, minute: Minute, pace: PaceTenths?, climb_rate: ClimbRate?, rests: Pauses }
+
 type Walk {
   region: Region,
   segments: List<Segment>,
   waypoints: List<Sign>,
   tolerance: ToleranceMeters?,
   smooth: SmoothingMeters?,
+  timing: Timing?,
 }
 
 fn Region.place(self, mark: Mark) -> Place {
@@ -185,10 +198,51 @@ fn Walk.figures(self, from: Int, to: Int) -> Figures {
 
 fn Figures.kilometers(self) -> Text { "{with_places((@millimeters + 5000) / 10_000, 2)} km" }
 
-fn Figures.row(self, label: Str) -> Text {
+fn Figures.is_doubtful(self) -> Bool { @gaps > 0 or @is_short }
+
+// The fewest minutes that leave enough for the distance once the climb has had its share.
+fn Timing.minutes_for(self, leg: Figures) -> Int {
+  (along, up) = ((leg.millimeters + 5000) / 10_000 * 10, (leg.decimeters + 5) / 10)
+  (along_per_hour, up_per_hour) = ((@pace else 40) * 100, @climb_rate else 600)
+  var minutes = 0
+  while (minutes * up_per_hour - up * 60) * along_per_hour < along * 60 * up_per_hour {
+    minutes += 1
+  }
+
+  minutes
+}
+
+// `legs` are all those before the stop.
+fn Timing.clock_line(self, legs: [Figures]) -> Text {
+  stop = legs.size + 1
+  rested = @rests.filter(rest => rest.stop < stop).sum(rest => rest.minutes)
+  now = @hour * 60 + @minute + legs.sum(leg => @minutes_for(leg)) + rested
+  later = if legs.any(leg => leg.is_doubtful()) { " or later" } else { "" }
+  var line = "     {if stop == 1 { "leave" } else { "arrive" }} {clock(now)}{later}"
+  if @rests.first_where(rest => rest.stop == stop) is some(rest) {
+    line += ", rest {rest.minutes} min, leave {clock(now + rest.minutes)}{later}"
+  }
+
+  line + "\n"
+}
+
+fn clock(minutes: Int) -> Text {
+  day = if minutes < 1440 { "" } else { " (day {minutes / 1440 + 1})" }
+  "{(minutes / 60 % 24).zero_pad(2)}:{(minutes % 60).zero_pad(2)}{day}"
+}
+
+// The time column for some legs together, if the card has one.
+fn Walk.time(self, legs: [Figures]) -> Text {
+  timing = @timing else return ""
+  minutes = legs.sum(leg => timing.minutes_for(leg))
+  mark = if legs.any(leg => leg.is_doubtful()) { ">" } else { "" }
+  "{mark}{minutes / 60}h{(minutes % 60).zero_pad(2)}".pad_start(10)
+}
+
+fn Figures.row(self, label: Str, time: Str) -> Text {
   meters = (@decimeters + 5) / 10
   climb = if @is_short and meters == 0 { "unknown" } else { "{meters} m" }
-  var row = label + @kilometers().pad_start(12) + climb.pad_start(10)
+  var row = label + @kilometers().pad_start(12) + climb.pad_start(10) + time
   if @gaps == 1 { row += "  1 GAP" }
   if @gaps > 1 { row += "  {@gaps} GAPS" }
   if @is_short {
@@ -200,23 +254,25 @@ fn Figures.row(self, label: Str) -> Text {
 
 // Each stop is a point and a waypoint.
 fn Walk.card(self, route: [(Int, Int)], point_count: Int) -> Text {
-  var card = "Trail card\n==========\n\n         Distance     Climb\n", climbed = 0
+  var card = "Trail card\n==========\n\n         Distance     Climb", legs = List<Figures>()
+  card += if @timing is none { "\n" } else { "      Time\n" }
   for i, (at, waypoint) in route {
     if i > 0 {
       leg = @figures(route[i - 1].0, at)
-      card += leg.row("  |  ")
-      climbed += leg.decimeters
+      card += leg.row("  |  ", @time([leg]))
+      legs.push(leg)
     }
 
     again = if route[..i].any(earlier => earlier.1 == waypoint) { " (again)" } else { "" }
     card += "{"{i + 1}".pad_start(3)}. {@name(waypoint) else panic("it's a stop")}{again}\n"
+    if @timing is some(timing) { card += timing.clock_line(legs) }
   }
 
   // Only the climb is added up from the legs, since a rise isn't counted over a stop that has no
   // elevation.
   (first, last) = (route[0].0, route[route.size - 1].0)
-  total = Figures { ..@figures(first, last), decimeters: climbed }
-  card += "---------------------------\n" + total.row("Total")
+  total = Figures { ..@figures(first, last), decimeters: legs.sum(leg => leg.decimeters) }
+  card += "-".repeat(if @timing is none { 27 } else { 37 }) + "\n" + total.row("Total", @time(legs))
 
   var notes = ""
   if total.gaps > 0 {
@@ -242,6 +298,14 @@ fn Walk.card(self, route: [(Int, Int)], point_count: Int) -> Text {
     notes += "Climb is smoothed: changes of less than {meters} m may be left out.\n"
   }
 
+  if @timing is some(timing) {
+    notes += "Times allow {with_places(timing.pace else 40, 1)} km/h, "
+    notes += "plus an hour for each {timing.climb_rate else 600} m of climb.\n"
+    if total.is_doubtful() {
+      notes += ">: the time leaves out a gap or unknown climb, so allow longer.\n"
+    }
+  }
+
   if notes == "" { card } else { card + "\n" + notes }
 }
 
@@ -263,6 +327,12 @@ fn printed(warnings: [Warning]) -> Text {
 }
 
 fn Walk.expected(self) -> CommandResult {
+  rests = if @timing is some(timing) { timing.rests } else { [] }
+  if rests is [one, other] and one.stop == other.stop {
+    stderr = "trailcard: --rest is given twice for one stop (see --help)\n"
+    return CommandResult { exit_code: 2, stderr }
+  }
+
   var warnings = @no_data_warnings()
   no_card = "<stdin>: the file is valid, but there's no card, because"
   point_count = @segments.sum(segment => segment.fixes.size)
@@ -299,6 +369,17 @@ fn Walk.expected(self) -> CommandResult {
     return CommandResult { exit_code: 3, stderr }
   }
 
+  if rests.first_where(rest => not (1 < rest.stop < route.size)) is some(rest) {
+    why = match rest.stop {
+      1 => "is the first"
+      stop if stop == route.size => "is the last"
+      else => "isn't on the card"
+    }
+
+    stderr += "trailcard: --rest {rest.stop}={rest.minutes} can't be used, "
+    return CommandResult { exit_code: 2, stderr: "{stderr}because stop {rest.stop} {why}\n" }
+  }
+
   route.sort_by(((at, waypoint)) => (at, @progress(at, waypoint), waypoint))
   CommandResult { stdout: @card(route, point_count), stderr }
 }
@@ -307,13 +388,43 @@ fn Walk.arguments(self) -> Text {
   var arguments = "-"
   if @tolerance is some(meters) { arguments += " --tolerance {meters}" }
   if @smooth is some(meters) { arguments += " --smooth {meters}" }
+  timing = @timing else return arguments
+  arguments += " --start {timing.hour.zero_pad(2)}:{timing.minute.zero_pad(2)}"
+  if timing.pace is some(tenths) { arguments += " --pace {with_places(tenths, 1)}" }
+  if timing.climb_rate is some(meters) { arguments += " --climb-rate {meters}" }
+  for rest in timing.rests { arguments += " --rest {rest.stop}={rest.minutes}" }
   arguments
 }
 
-test "the card, the warnings and the exit code match the model" (walk: Walk) with scenarios {
+fn expect_as_modeled(walk: Walk) {
   scenarios.run(main.main, autostart: false, () => {
     expect run_command(walk.arguments(), input: walk.marked_file().replace("^", ""))
       == walk.expected()
+  })
+}
+
+test "the card, the warnings and the exit code match the model" (walk: Walk) with scenarios {
+  expect_as_modeled(walk)
+}
+
+// Few of those walks give a timed card with rests, and here all do. A walk up the whole grid
+// comes first, so that there are always four stops or more.
+test "a timed card matches the model" (
+  walk: Walk,
+  timing: Timing,
+  at_2: RestMinutes,
+  at_3: RestMinutes?,
+) with scenarios {
+  marks = [0, 3, 6, 9].map(row => Mark { row, column: 0 })
+  fixes = marks.map(mark => Fix { mark, elevation: mark.row * 5, no_data: none })
+  var rests: List<Pause> = [Pause { stop: 2, minutes: at_2 }]
+  if at_3 is some(minutes) { rests.insert(0, Pause { stop: 3, minutes }) }
+  expect_as_modeled(Walk {
+    ..walk,
+    segments: [Segment { fixes, starts_track: false }] + walk.segments,
+    waypoints: marks.map(mark => Sign { mark, label: :unique_name, no_data: none })
+      + walk.waypoints,
+    timing: Timing { ..timing, rests },
   })
 }
 
