@@ -98,10 +98,23 @@ pub data Timetable { speed: Speed, legs: List<Time>, halts: List<Halt> }
   where halts.size == legs.size + 1
 
 pub fn plan(legs: [Measure], start: TimeOfDay, speed: Speed, rests: [Rest] = []) -> Timetable {
+  claim fails == any rest in rests { not (1 < rest.stop <= legs.size) }
+  claim if succeeds { is_timetable_for(result, legs, start, speed, rests) }
+
   rest_at = rest_at_each_stop(rests, legs.size + 1)
   var times = List<Time>()
   var halts: List<Halt> = [Halt { arrival: Time { minutes: start.minutes }, rest: 0 }]
   for index, leg in legs {
+    invariant times.size == index and halts.size == index + 1
+    invariant every i in 0..index { is_time_for(times[i], legs[i], speed) }
+    invariant every i, halt in halts {
+      halt.rest == rest_at[i]
+        and halt.arrival.minutes
+          == start.minutes + times[..i].sum(time => time.minutes) + rested_before(rests, i + 1)
+        and halt.arrival.may_be_more == any j in 0..i { is_in_doubt(legs[j]) }
+    }
+
+    proof rests_add_up(rests, index + 1)
     (departure, time) = (halts[index].departure(), leg_time(leg, speed))
     arrival = Time {
       minutes: departure.minutes + time.minutes,
@@ -115,9 +128,64 @@ pub fn plan(legs: [Measure], start: TimeOfDay, speed: Speed, rests: [Rest] = [])
   Timetable { speed, legs: times, halts }
 }
 
+pub spec fn is_timetable_for(
+  times: Timetable,
+  legs: [Measure],
+  start: TimeOfDay,
+  speed: Speed,
+  rests: [Rest],
+) -> Bool {
+  times.speed == speed
+    and times.legs.size == legs.size
+    and (every i, leg in legs { is_time_for(times.legs[i], leg, speed) })
+    and every i, halt in times.halts {
+      halt.rest == rested_at(rests, i + 1)
+        and halt.arrival.minutes
+          == start.minutes + times.legs[..i].sum(time => time.minutes) + rested_before(rests, i + 1)
+        and halt.arrival.may_be_more == any j in 0..i { is_in_doubt(legs[j]) }
+    }
+}
+
+spec fn is_in_doubt(leg: Measure) -> Bool { leg.gaps > 0 or leg.is_climb_incomplete }
+
+// The time is enough for the printed figures, and a minute less wouldn't be.
+spec fn is_time_for(time: Time, leg: Measure, speed: Speed) -> Bool {
+  is_enough(time.minutes, leg, speed)
+    and not is_enough(time.minutes - 1, leg, speed)
+    and time.may_be_more == is_in_doubt(leg)
+}
+
+// Whether `minutes / 60 >= along / pace + up / rate`, in meters and hours, multiplied out.
+spec fn is_enough(minutes: Int, leg: Measure, speed: Speed) -> Bool {
+  (along, up) = ((leg.distance + 5000) / 10_000 * 10, (leg.climb + 500) / 1000)
+  (pace, rate) = (speed.pace.tenths * 100, speed.climb_rate)
+  minutes * pace * rate >= 60 * (along * rate + up * pace)
+}
+
+spec fn rested_at(rests: [Rest], stop: Int) -> Int {
+  rests.sum(rest => if rest.stop == stop { rest.minutes } else { 0 })
+}
+
+spec fn rested_before(rests: [Rest], stop: Int) -> Int {
+  rests.sum(rest => if rest.stop < stop { rest.minutes } else { 0 })
+}
+
+proof fn rests_add_up(rests: [Rest], stop: Int) {
+  claim rested_before(rests, stop + 1) == rested_before(rests, stop) + rested_at(rests, stop)
+
+  if rests.size > 0 { rests_add_up(rests[..rests.size - 1], stop) }
+}
+
 fn rest_at_each_stop(rests: [Rest], stop_count: Size) -> List<Minutes> {
+  claim fails == any rest in rests { not (1 < rest.stop < stop_count) }
+  claim if succeeds {
+    result.size == stop_count and every i, rest in result { rest == rested_at(rests, i + 1) }
+  }
+
   var minutes = List<Minutes>.filled(stop_count, 0)
-  for rest in rests {
+  for done, rest in rests {
+    invariant every i, so_far in minutes { so_far == rested_at(rests[..done], i + 1) }
+
     if misplacement(rest.stop, stop_count) is some(reason) { fail MisplacedRest { rest, reason } }
     minutes[rest.stop - 1] += rest.minutes
   }
@@ -132,6 +200,8 @@ fn misplacement(stop: Int, stop_count: Size) -> Misplacement? {
 
 // The time comes from the figures as they're printed, so that a reader can check it.
 fn leg_time(leg: Measure, speed: Speed) -> Time {
+  claim is_time_for(result, leg, speed)
+
   (pace, rate) = (speed.pace.tenths, speed.climb_rate)
 
   // These count in parts of a minute, of which there are `pace * rate`, so their sum is exact.
@@ -145,5 +215,8 @@ fn leg_time(leg: Measure, speed: Speed) -> Time {
 
 // The time on the move, without rests.
 pub fn Timetable.total(self) -> Time {
+  claim result.minutes == @legs.sum(leg => leg.minutes)
+  claim result.may_be_more == any leg in @legs { leg.may_be_more }
+
   Time { minutes: @legs.sum(leg => leg.minutes), may_be_more: @legs.any(leg => leg.may_be_more) }
 }

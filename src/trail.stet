@@ -126,6 +126,9 @@ pub spec fn known_climb(points: [Point]) -> Int {
 
 // The last elevation in the last segment that smoothing keeps, if the segment goes on.
 spec fn latest_kept(points: [Point], smoothing: Int) -> Elevation? {
+  claim (result is none) == (latest_elevation(points) is none)
+  claim smoothing > 0 or result == latest_elevation(points)
+
   last = try points.last()
   [.., from, to] = points else return last.elevation
   if from.segment != to.segment { return to.elevation }
@@ -136,6 +139,10 @@ spec fn latest_kept(points: [Point], smoothing: Int) -> Elevation? {
 // The sum of the rises between the elevations that smoothing keeps. A stretch's last known one is
 // always among them, so each new one takes the place of the one that was kept just for being last.
 pub spec fn smoothed_climb(points: [Point], smoothing: Int) -> Int {
+  // Smoothing never adds climb, and without it every rise counts.
+  claim result <= known_climb(points)
+  claim smoothing > 0 or result == known_climb(points)
+
   [.., from, to] = points else return 0
   earlier = points[..points.size - 1]
   if from.segment != to.segment or to.elevation is none {
@@ -150,7 +157,7 @@ pub spec fn smoothed_climb(points: [Point], smoothing: Int) -> Int {
 
 // Two runs of points with a gap between them measure just what they do apart, however far apart
 // and at whatever heights they are.
-pub proof fn a_gap_adds_nothing(before: [Point], after: [Point]) {
+pub proof fn a_gap_adds_nothing(before: [Point], after: [Point], smoothing: Int) {
   require before.size > 0, after.size > 0
   require before[before.size - 1].segment != after[0].segment
 
@@ -158,8 +165,33 @@ pub proof fn a_gap_adds_nothing(before: [Point], after: [Point]) {
   claim known_climb(before + after) == known_climb(before) + known_climb(after)
   claim gap_count(before + after) == gap_count(before) + 1 + gap_count(after)
   claim latest_elevation(before + after) == latest_elevation(after)
+  claim latest_kept(before + after, smoothing) == latest_kept(after, smoothing)
+  claim smoothed_climb(before + after, smoothing)
+    == smoothed_climb(before, smoothing) + smoothed_climb(after, smoothing)
 
-  if after.size > 1 { a_gap_adds_nothing(before, after[..after.size - 1]) }
+  if after.size > 1 {
+    a_gap_adds_nothing(before, after[..after.size - 1], smoothing)
+  }
+}
+
+// However it's smoothed, a stretch climbs at least from its first known elevation to its last. A
+// leg's climb is the sum of its stretches', since a gap adds nothing.
+pub proof fn smoothing_keeps_the_rise(stretch: [Point], smoothing: Int) {
+  require gap_count(stretch) == 0
+
+  spec known = stretch.filter_map(point => point.elevation)
+
+  claim smoothed_climb(stretch, smoothing) >= rise(known.first(), known.last())
+
+  // The induction needs these: the climb goes by way of the last elevation that was kept.
+  claim latest_elevation(stretch) == known.last()
+  claim smoothed_climb(stretch, smoothing)
+    >= rise(known.first(), latest_kept(stretch, smoothing))
+      + rise(latest_kept(stretch, smoothing), known.last())
+
+  if stretch.size > 0 {
+    smoothing_keeps_the_rise(stretch[..stretch.size - 1], smoothing)
+  }
 }
 
 pub proof fn legs_add_up(points: [Point], from: Int, via: Int, to: Int) {
