@@ -42,6 +42,8 @@ pub fn render(planned: Itinerary, times: Timetable? = none) -> Text {
   claim result.contains(figures("Total", itinerary.total(planned.legs), times?.total()))
   claim if planned.legs.any(leg => leg.gaps > 0) { result.contains(gap_note) }
   claim if planned.legs.any(leg => leg.is_climb_incomplete) { result.contains(incomplete_note) }
+  claim result.contains(smoothing_note(planned.smoothing))
+  claim if has_marked_time(times) { result.contains(longer_note) }
 
   title = printf.replace_control_chars(planned.title else "Trail card")
   var card = "{title}\n{"=".repeat(unicode.display_width(title))}\n\n"
@@ -66,11 +68,14 @@ pub fn render(planned: Itinerary, times: Timetable? = none) -> Text {
   card.add("-".repeat(heading.size) + "\n")
   card.add(figures("Total", total, times?.total()))
 
-  notes = footnotes(planned, total) + time_notes(times)
+  notes = footnotes(planned, total, times)
   if notes.is_empty() { card } else { "{card}\n{notes}" }
 }
 
 fn stop_lines(visits: [Visit], times: Timetable?, index: Size) -> Text {
+  claim result.starts_with(stop_line(visits, index))
+  claim if times is some(timed) { result.ends_with(clock_line(timed, index)) }
+
   stop_line(visits, index) + if times is some(timed) { clock_line(timed, index) } else { "" }
 }
 
@@ -82,7 +87,29 @@ fn stop_line(visits: [Visit], index: Size) -> Text {
   "{"{index + 1}".pad_start(3)}. {printf.replace_control_chars(visits[index].name)}{again}\n"
 }
 
+spec fn clock_text(minutes: Int, may_be_later: Bool) -> [u8] {
+  zero_padded(minutes / 60 % 24, 2)
+    + ":"
+    + zero_padded(minutes % 60, 2)
+    + (if minutes >= 1440 { " (day " + signed_decimal(minutes / 1440 + 1) + ")" } else { "" })
+    + (if may_be_later { " or later" } else { "" })
+}
+
+// The time to leave is the arrival plus the rest, and has the arrival's mark.
+spec fn halt_text(halt: timetable.Halt, is_first: Bool) -> [u8] {
+  arrive = "arrive " + clock_text(halt.arrival.minutes, halt.arrival.may_be_more)
+  leave = "leave " + clock_text(halt.arrival.minutes + halt.rest, halt.arrival.may_be_more)
+  if is_first { return leave }
+  if halt.rest == 0 {
+    arrive
+  } else {
+    arrive + ", rest " + signed_decimal(halt.rest) + " min, " + leave
+  }
+}
+
 fn clock_line(times: Timetable, index: Size) -> Text {
+  claim result.bytes == "     " + halt_text(times.halts[index], index == 0) + "\n"
+
   halt = times.halts[index]
   if index == 0 { return "     leave {clock(halt.departure())}\n" }
   if halt.rest == 0 { return "     arrive {clock(halt.arrival)}\n" }
@@ -90,6 +117,8 @@ fn clock_line(times: Timetable, index: Size) -> Text {
 }
 
 fn clock(time: Time) -> Text {
+  claim result.bytes == clock_text(time.minutes, time.may_be_more)
+
   day = time.minutes / minutes_per_day + 1
   var text = TimeOfDay { minutes: time.minutes % minutes_per_day }.text()
   if day > 1 { text.add(" (day {day})") }
@@ -147,15 +176,28 @@ fn columns(label: Str, distance: Str, climb: Str) -> Text {
     + " {climb}".pad_start(climb_width)
 }
 
+spec fn duration_text(time: Time) -> [u8] {
+  figure = signed_decimal(time.minutes / 60) + "h" + zero_padded(time.minutes % 60, 2)
+  if time.may_be_more { ">" + figure } else { figure }
+}
+
 fn time_cell(time: Time?) -> Text {
+  claim if time is some(taken) {
+    result.bytes.ends_with(" " + duration_text(taken))
+  } else {
+    result == ""
+  }
+
   if time is some(taken) { time_column(duration(taken)) } else { "" }
 }
 
 fn time_column(text: Str) -> Text { " {text}".pad_start(time_width) }
 
-fn footnotes(planned: Itinerary, total: Measure) -> Text {
+fn footnotes(planned: Itinerary, total: Measure, times: Timetable?) -> Text {
   claim if total.gaps > 0 { result.contains(gap_note) }
   claim if total.is_climb_incomplete { result.contains(incomplete_note) }
+  claim result.contains(smoothing_note(planned.smoothing))
+  claim if has_marked_time(times) { result.contains(longer_note) }
 
   var notes = ""
   if total.gaps > 0 { notes.add(gap_note) }
@@ -164,14 +206,23 @@ fn footnotes(planned: Itinerary, total: Measure) -> Text {
     + not_counted(planned.distance_before, "before the first stop")
     + not_counted(planned.distance_after, "after the last stop")
     + smoothing_note(planned.smoothing)
+    + time_notes(times)
 }
 
 fn smoothing_note(smoothing: Millimeters) -> Text {
+  claim result.is_empty() == (smoothing == 0)
+
   if smoothing == 0 { return "" }
   "Climb is smoothed: changes of less than {smoothing / 1000} m may be left out.\n"
 }
 
+spec fn has_marked_time(times: Timetable?) -> Bool {
+  times is some(timed) and any leg in timed.legs { leg.may_be_more }
+}
+
 fn time_notes(times: Timetable?) -> Text {
+  claim if has_marked_time(times) { result.ends_with(longer_note) }
+
   timed = times else return ""
   (pace, rate) = (timed.speed.pace, timed.speed.climb_rate)
   "Times allow {pace} km/h, plus an hour for each {rate} m of climb.\n"

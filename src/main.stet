@@ -39,10 +39,24 @@ Options is cli.Cli {
 
 // Returns none if the card isn't timed.
 fn Options.times_for(self, planned: itinerary.Itinerary) -> timetable.Timetable? {
+  claim fails
+    == (@start is not none and any rest in @rests { not (1 < rest.stop < planned.visits.size) })
+  claim if succeeds {
+    match (@start, result) {
+      (some(start), some(times)) =>
+        timetable.is_timetable_for(times, planned.legs, start, @speed(), @rests)
+      (none, none) => true
+      else => false
+    }
+  }
+
   timetable.plan(planned.legs, try @start, @speed(), @rests)
 }
 
 fn Options.speed(self) -> timetable.Speed {
+  claim result.pace.tenths == (@pace?.tenths else 40)
+  claim result.climb_rate == (@climb_rate else 600)
+
   timetable.Speed {
     pace: @pace else timetable.usual_speed.pace,
     climb_rate: @climb_rate else timetable.usual_speed.climb_rate,
@@ -65,6 +79,11 @@ fn main() -> u8 {
   }
 
   claim before print_card(planned, _) { itinerary.plan returned planned }
+  claim before print_card(planned, times) { Options.times_for(_, planned) returned times }
+  claim before Options.times_for(asked, _) {
+    any cli.read<Options>(_, _, _, _, _) returned options { identical(options, asked) }
+  }
+
   claim never uses Stdout except [print_card, cli.read, cli.report]
 
   // Each step that succeeds leads to the next.
@@ -93,6 +112,8 @@ fn main() -> u8 {
     }
   }
 
+  claim before Options.times_for(_, _) { print_warnings returned _ }
+  claim after Options.times_for(_, _) failed _ { result == wrong_option }
   claim after print_card(_, _) failed _ { result == io_failed }
   claim after itinerary.plan(_, _, _, _) failed _ { result == no_card }
   claim after gpx.parse(_) failed scan.ParseError { line, column, .. } {
