@@ -13,10 +13,35 @@ awk -v header="$header" 'BEGIN {
     printf "<trkpt lat=\"%d.%05d\" lon=\"8\"><ele>%d</ele></trkpt>", i / 25000, i % 25000 * 4, i % 2
   }
   printf "</trkseg></trk></gpx>"
-}' | "$PROGRAM" - > card
+}' | tee long.gpx | "$PROGRAM" - > card
 tail -n 1 card
 [ "$(grep -c '111.20 km   12500 m$' card)" = 40 ]
 grep -q '^Total  4448.00 km  500000 m$' card
+
+# Smoothing takes all of that climb away. Each leg is then 222h24 at the slowest pace, and there's
+# a day's rest at every stop that can have one.
+rests=$(awk 'BEGIN { for (i = 2; i <= 40; i++) printf " --rest %d=1440", i }')
+"$PROGRAM" long.gpx --smooth 100 --start 23:59 --pace 0.5 --climb-rate 100 $rests > card
+[ "$(grep -c '111.20 km       0 m    222h24$' card)" = 40 ]
+grep -q '^     arrive 15:59 (day 411)$' card
+grep -q '^Total  4448.00 km       0 m   8896h00$' card
+
+# 200,000 legs, each between opposite sides of the Earth, and every other one up the whole range of
+# elevations. Each is 20,015,114,442 mm long. At these speeds, a leg down takes 2,401,814 minutes,
+# and a leg up 67,200 more.
+awk -v header="$header" 'BEGIN {
+  printf "%s<wpt lat=\"0\" lon=\"0\"><name>Low</name></wpt>", header
+  printf "<wpt lat=\"0\" lon=\"-180\"><name>High</name></wpt><trk><trkseg>"
+  for (i = 0; i <= 200000; i++) {
+    printf "<trkpt lat=\"0\" lon=\"%d\">", i % 2 * -180
+    printf "<ele>%d</ele></trkpt>", i % 2 * 112000 - 12000
+  }
+  printf "</trkseg></trk></gpx>"
+}' > far.gpx
+rests=$(awk 'BEGIN { for (i = 2; i <= 5001; i++) printf " --rest %d=1", i }')
+(ulimit -t 20; exec "$PROGRAM" far.gpx --start 00:00 --pace 0.5 --climb-rate 100 $rests) > card
+grep -q '^Total 4003022888.40 km 11200000000 m 8118046666h40$' card
+grep -q '^     arrive 22:00 (day 338251948)$' card
 
 # A million nested elements that are never closed.
 code=0
