@@ -98,22 +98,25 @@ The whole file has to be well-formed XML 1.0 with namespaces, in UTF-8, ISO-8859
 **Extensions are ignored,** with a warning. So, without one, are the contents of the other elements, such as times, links and GPS accuracy. None of these is checked beyond being well-formed, so a bad date goes unnoticed.
 
 ## What's proved, and what's tested
-**Proved,** for any points and waypoints that were read, and any tolerance:
+**Proved,** for any points and waypoints that were read, and any options that were accepted:
 - **Gaps.** A leg's distance and climb come only from within its segments, and a gap adds nothing to either. Its count of gaps is exact.
-- **Climb.** Whatever the missing elevations really were, a leg's climb is never more than they would have given, and nor is the total. It's exactly that unless it's flagged incomplete, which it is just when a step within a segment lacks an elevation.
+- **Climb.** Whatever the missing elevations really were, a leg's climb is never more than they would have given, and nor is the total. Without smoothing, it's exactly that unless it's flagged incomplete. With or without, it's flagged just when a step within a segment lacks an elevation.
+- **Smoothing.** A leg's climb is the sum of the rises between the elevations that the rule above keeps. That's never more than its climb without smoothing, and no stretch counts for less than the rise from its first known elevation to its last.
 - **Stops.** Each pass that comes within the tolerance of a named waypoint makes exactly one stop, at the first of its nearest points, and there are no other stops. They're in the order of their track points. Each bears its own waypoint's name, and is flagged as a repeat just if that waypoint came earlier.
 - **Waypoints.** If there's a card, every waypoint is on it or gets a warning. If there's a track, a waypoint gets a warning, with its own line and column, just if it has no name or no track point within the tolerance.
 - **Legs and the total.** Each leg measures the track from its stop to the next. The total is the sum of the legs, and keeps their marks. Its distance and gaps are those of the track from the first stop to the last, and the lengths that aren't counted are those before and after that.
-- **The card.** Each leg's row is between the lines with its two stops' names, and the total has a row too. A row ends with its climb, to the nearest meter or `unknown`, and exactly its own marks. Each mark's footnote is there.
-- **The command.** A file that the reader accepts gives a card just if it makes two stops or more, and otherwise exits with 3. The card is printed whole, or the exit code isn't 0. It's only printed once every warning's write to standard error has succeeded, and if one fails the exit code is 2. A file that the reader refuses gives no card, and exits with 1.
+- **Times.** A leg's time is the fewest whole minutes that are enough for its distance, to the nearest 10 m, and its climb, to the nearest meter. The total is the sum of those. Each clock time is the start plus the leg times and rests before it. A leg's time is marked just if it has a gap or an incomplete climb, the total just if any leg is, and a clock time just if any leg before it is.
+- **The card.** Each leg's row is between the lines with its two stops' names, and the total has a row too. A row ends with its climb, to the nearest meter or `unknown`, its time if the card is timed, and exactly its own marks. Each mark's footnote is there, and that includes `>`. On a timed card, the line after each stop's name gives that stop's times and rest, with the day past midnight and `or later` if they're marked.
+- **The command.** A file that the reader accepts exits with 3 if it makes fewer than two stops. Otherwise it gives a card, unless a rest is at the first stop, the last or one that isn't on the card, which exits with 2 after the warnings. The card is printed whole, or the exit code isn't 0. It's only printed once every warning's write to standard error has succeeded, and if one fails the exit code is 2. A file that the reader refuses gives no card, and exits with 1.
 
 **Where the proofs stop.** They start from what the reader returns, and take the distance between two points as the formula gives it. They don't cover what the line for a warning or an error says. They say what the card holds, but not that it holds nothing else. They don't rule out a crash, or a run that never ends. Just two things are proved inside the reader: that it reads each element up to its own end and no further, and that as it reads a `trkseg`, it joins those points to each other and to no earlier point.
 
 **Only tested:**
 - Reading the file: its XML, names and numbers, that every segment and point is found, which elevations are missing, which files are refused (including those with an impossible coordinate), and the lines and columns. The tests include generated files with a known fault, and damaged ones.
+- Reading the options: their forms and ranges, which of them need `--start`, two rests at one stop, and that an error names the option.
 - The distance formula, which is compared with another one.
 - Which of two waypoints at the same track point the walker comes to first.
-- The rest of the text: the title, the columns, the stops' numbers, "(again)", the kilometers, the "Not counted" notes, and the wording and order of warnings and errors.
-- All of it together. On generated walks, the whole output and the exit code are compared with a plain model's. The walks lie at the equator, in the Alps, across the 180th meridian and at the pole, with tolerances from 0 to 250 m, and "no data" elevations in many spellings. Scripts also run a million-point track, and files with very long names, which have to be read in a few seconds.
+- The rest of the text: the title, the columns, the stops' numbers, "(again)", the kilometers, the "Not counted" notes, the footnotes that give the smoothing and the speeds, the footnotes' order, and the wording and order of warnings and errors.
+- All of it together. On generated walks, the whole output and the exit code are compared with a plain model's. The walks lie at the equator, in the Alps, across the 180th meridian and at the pole, with tolerances from 0 to 250 m, and "no data" elevations in many spellings. They're run with and without smoothing, times and rests. Scripts also run a million-point track, a timed card of 200,000 legs, and files with very long names, which have to be read in a few seconds.
 
 **Checked at run time:** the ranges of coordinates and elevations, as they're read. So are the indexes and sums that aren't proved safe, and the program stops if one of those fails.
