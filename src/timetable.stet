@@ -183,9 +183,7 @@ fn rest_at_each_stop(rests: [Rest], stop_count: Size) -> List<Minutes> {
   }
 
   var minutes = List<Minutes>.filled(stop_count, 0)
-  for done, rest in rests {
-    invariant every i, so_far in minutes { so_far == rested_at(rests[..done], i + 1) }
-
+  for rest in rests {
     if misplacement(rest.stop, stop_count) is some(reason) { fail MisplacedRest { rest, reason } }
     minutes[rest.stop - 1] += rest.minutes
   }

@@ -28,6 +28,8 @@ pub fn measure(points: [Point], smoothing: Millimeters = 0) -> Measure {
   for at, point in points {
     invariant last_known == latest_elevation(points[..at])
     invariant last_kept == latest_kept(points[..at], smoothing)
+
+    // The rise to a stretch's last known elevation is still owed, until the stretch ends.
     invariant total.climb + rise(last_kept, last_known) == smoothed_climb(points[..at], smoothing)
 
     if at > 0 {
