@@ -1,7 +1,7 @@
 # Notes
 
 ## Open questions
-None.
+- Should a leg that prints as `0.00 km` and `0 m`, but has a gap, lose its row? The ticket on shared lines makes no exception for it, but rule 1 says that a leg with a gap says so, and its two stops may be far apart. So it keeps its row, and its stops keep their own lines and numbers, even if it's the card's only leg.
 
 ## Rules that must always hold
 1. No distance or climb is ever counted across a gap between segments, and a leg with a gap says so.
@@ -13,18 +13,23 @@ None.
 7. Each clock time is the start plus the printed leg times and rests before it.
 8. A time that depends on a gap or an incomplete climb is always marked, however many stops later it comes.
 9. Smoothing never shows more climb than the card without it, nor less than the rise from a stretch's first known elevation to its last.
+10. Every stop is named on the card, in the same order, whether or not it shares a line.
+11. Sharing a line never changes the total, or the figures of a row that's still printed.
 
 ## Other rules
 - A waypoint with no name, or a blank one, isn't a stop. It's reported and left off the card. Zero-width characters count as blank.
 - If a warning can't be written, no card is printed.
 - A file with no track points gets one message that says so, and no warning for each waypoint. It still gets the warnings that are given once for a file, such as those about routes and "no data".
-- Waypoints that match the same track point are in the order that the walker comes to them, going by the steps into and out of that point within its segment. If that doesn't tell them apart, they keep the file's order. The leg between them is 0.00 km.
+- Waypoints that match the same track point are in the order that the walker comes to them, going by the steps into and out of that point within its segment. If that doesn't tell them apart, they keep the file's order. They share a line, even if that point has no elevation.
+- A leg with no gap that prints as `0.00 km` and `0 m` has no row, and its two stops share a line, which counts as one stop. A climb of `unknown` isn't `0 m`, so that leg keeps its row.
+- It's the smoothed climb that decides whether a leg has a row, so `--smooth` can change the stops' numbers, or leave no card.
+- A name that comes twice on one line is printed twice, as in `Hut / Hut (again)`.
 - Each pass of a waypoint is a stop, so separate "Start" and "Finish" waypoints in one car park both appear at both ends of a loop.
 - A detour that stays within twice the tolerance is no new pass, so a large tolerance can cost a short loop its last leg, which is then "Not counted".
 - A pause in the recording doesn't end a pass, so a hut where one segment ends and the next begins is one stop.
 - If two points of a pass are equally near its waypoint, the stop is at the first.
 - An empty segment adds no gap.
-- The total is the sum of the legs, also past a stop with no elevation. So 100 m, then a stop with none, then 900 m gives a total of `unknown`, marked incomplete.
+- The total is the sum of the legs, with or without a row, also past a stop with no elevation. So 100 m, then a stop with none, then 900 m gives a total of `unknown`, marked incomplete.
 - Track before the first stop or after the last is in no leg and not in the total. A footnote gives its length, from 5 m up.
 - A point's longitude of exactly 180 is refused, as the GPX schema says. The bounds may have it, so an error there gives the range as "from -180 to 180".
 - A number with an exponent is refused, even `-9.999e3`, and so is an empty `<ele/>`.
