@@ -16,6 +16,32 @@ pub data Itinerary {
   distance_after: Millimeters,   // of track after the last stop
 } where legs.size >= 1 and visits.size == legs.size + 1
 
+// A leg that would read just "0.00 km" and "0 m" has no row. One with a gap has to say so, since
+// its stops may be far apart, and an incomplete climb never reads "0 m".
+fn has_row(leg: Measure) -> Bool {
+  geo.hundredths_of_km(leg.distance) > 0
+    or geo.whole_meters(leg.climb) > 0
+    or leg.gaps > 0
+    or leg.is_climb_incomplete
+}
+
+// The legs that the card prints. `rows()[i]` leads from `lines()[i]` to `lines()[i + 1]`.
+pub fn Itinerary.rows(self) -> List<Measure> { @legs.filter(leg => has_row(leg)) }
+
+// The visits on each numbered line of the card. Those with no row between them share one.
+pub fn Itinerary.lines(self) -> List<[Visit]> {
+  var lines = List<[Visit]>(), first = 0
+  for index, leg in @legs {
+    if has_row(leg) {
+      lines.push(@visits[first..=index])
+      first = index + 1
+    }
+  }
+
+  lines.push(@visits[first..])
+  lines
+}
+
 pub table NoCard | reason: Str {
   no_track       | "it has no track points"
   too_few_stops  | "its track makes fewer than two stops at named waypoints"

@@ -70,3 +70,21 @@ test "the total keeps every leg's marks" {
   ]
   expect total(legs) == Measure { distance: 11, climb: 22, gaps: 3, is_climb_incomplete: true }
 }
+
+test has_row {
+  Measure {}                             => false
+  Measure { distance: 4999, climb: 499 } => false
+  Measure { distance: 5000 }             => true
+  Measure { climb: 500 }                 => true
+  Measure { gaps: 1 }                    => true
+  Measure { is_climb_incomplete: true }  => true
+}
+
+test "stops with no row between them share a line, at either end or in the middle" {
+  var warnings = List<Warning>()
+  waypoints = [("A", 0), ("B", 0), ("C", 1), ("D", 3), ("E", 3), ("F", 3), ("G", 6), ("H", 6)]
+  planned = plan(walk([0, 1, 3, 6], waypoints), 50_000, 0, edit warnings)
+  expect planned.lines().map(line => line.map(visit => visit.name).join(""))
+    == ["AB", "C", "DEF", "GH"]
+  expect planned.rows().map(row => row.climb) == [1000, 2000, 3000]
+}
