@@ -28,17 +28,18 @@ const longer_note = ">: the time leaves out a gap or unknown climb, so allow lon
 
 // The card is timed if there's a timetable.
 pub fn render(planned: Itinerary, times: Timetable? = none) -> Text {
-  require times is not some(timed) or timed.legs.size == planned.legs.size
+  require times is not some(timed) or timed.legs.size == planned.rows().size
 
-  // Each leg's row is on the card, between the names of its own two stops.
-  claim every i, leg in planned.legs {
+  // Each row is on the card, between the lines that name its own two stops.
+  claim every i, leg in planned.rows() {
     result.contains(
-      stop_lines(planned.visits, times, i)
+      stop_lines(planned.lines()[i], times, i)
         + figures("  |", leg, times?.legs[i])
-        + stop_lines(planned.visits, times, i + 1)
+        + stop_lines(planned.lines()[i + 1], times, i + 1)
     )
   }
 
+  // The total is of all the legs, including those that have no row.
   claim result.contains(figures("Total", itinerary.total(planned.legs), times?.total()))
   claim if planned.legs.any(leg => leg.gaps > 0) { result.contains(gap_note) }
   claim if planned.legs.any(leg => leg.is_climb_incomplete) { result.contains(incomplete_note) }
@@ -49,19 +50,21 @@ pub fn render(planned: Itinerary, times: Timetable? = none) -> Text {
   var card = "{title}\n{"=".repeat(unicode.display_width(title))}\n\n"
   heading = columns("", "Distance", "Climb") + if times is none { "" } else { time_column("Time") }
   card.add(heading + "\n")
-  card.add(stop_lines(planned.visits, times, 0))
-  for index, leg in planned.legs {
-    invariant card.ends_with(stop_lines(planned.visits, times, index))
+
+  (lines, rows) = (planned.lines(), planned.rows())
+  card.add(stop_lines(lines[0], times, 0))
+  for index, leg in rows {
+    invariant card.ends_with(stop_lines(lines[index], times, index))
     invariant every i in 0..index {
       card.contains(
-        stop_lines(planned.visits, times, i)
-          + figures("  |", planned.legs[i], times?.legs[i])
-          + stop_lines(planned.visits, times, i + 1)
+        stop_lines(lines[i], times, i)
+          + figures("  |", rows[i], times?.legs[i])
+          + stop_lines(lines[i + 1], times, i + 1)
       )
     }
 
     card.add(figures("  |", leg, times?.legs[index]))
-    card.add(stop_lines(planned.visits, times, index + 1))
+    card.add(stop_lines(lines[index + 1], times, index + 1))
   }
 
   total = itinerary.total(planned.legs)
@@ -72,6 +75,7 @@ pub fn render(planned: Itinerary, times: Timetable? = none) -> Text {
   if notes.is_empty() { card } else { "{card}\n{notes}" }
 }
 
+// The visits are those that share the line, and `index` counts lines.
 fn stop_lines(visits: [Visit], times: Timetable?, index: Size) -> Text {
   claim result.starts_with(stop_line(visits, index))
   claim if times is some(timed) { result.ends_with(clock_line(timed, index)) }
@@ -79,12 +83,15 @@ fn stop_lines(visits: [Visit], times: Timetable?, index: Size) -> Text {
   stop_line(visits, index) + if times is some(timed) { clock_line(timed, index) } else { "" }
 }
 
-// Each name has a line to itself, so that a long one can't push the figures off the page.
+// The names have a line to themselves, so that a long one can't push the figures off the page.
 fn stop_line(visits: [Visit], index: Size) -> Text {
-  claim result.contains(printf.replace_control_chars(visits[index].name))
+  claim every visit in visits { result.contains(printf.replace_control_chars(visit.name)) }
 
-  again = if visits[index].is_repeat { " (again)" } else { "" }
-  "{"{index + 1}".pad_start(3)}. {printf.replace_control_chars(visits[index].name)}{again}\n"
+  "{"{index + 1}".pad_start(3)}. {visits.map(visit => stop_name(visit)).join(" / ")}\n"
+}
+
+fn stop_name(visit: Visit) -> Text {
+  printf.replace_control_chars(visit.name) + if visit.is_repeat { " (again)" } else { "" }
 }
 
 spec fn clock_text(minutes: Int, may_be_later: Bool) -> [u8] {

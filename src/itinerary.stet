@@ -56,7 +56,7 @@ pub fn plan(
 ) -> Itinerary {
   claim if document.points.is_empty() {
     fails NoCard.no_track
-  } else if has_two_stops(document, tolerance) {
+  } else if has_two_lines(document, tolerance, smoothing) {
     succeeds and is_plan_for(result, document, tolerance, smoothing)
   } else {
     fails NoCard.too_few_stops
@@ -84,10 +84,15 @@ pub fn plan(
   warnings.append(matching.left_off.map(index => left_off(waypoints[index], points, tolerance)))
 
   [first, .., last] = matching.stops else fail NoCard.too_few_stops
+  legs = legs_between(matching.stops, points, smoothing)
+
+  // Stops that all share one line count as one.
+  if not legs.any(leg => has_row(leg)) { fail NoCard.too_few_stops }
+
   Itinerary {
     title: document.title,
     visits: label(matching.stops, waypoints),
-    legs: legs_between(matching.stops, points, smoothing),
+    legs,
     smoothing,
     distance_before: trail.measure(points[..=first.point]).distance,
     distance_after: trail.measure(points[last.point..]).distance,
@@ -122,14 +127,33 @@ pub spec fn are_warnings_for(warnings: [Warning], document: Document, tolerance:
   }
 }
 
-spec fn has_two_stops(document: Document, tolerance: Int) -> Bool {
+// Whether there's anything to print about the track from some stop to the next.
+spec fn has_two_lines(document: Document, tolerance: Int, smoothing: Int) -> Bool {
   any a: Stop {
     any b: Stop {
-      a != b
-        and stops.belongs(a, document.points, document.waypoints, tolerance)
-        and stops.belongs(b, document.points, document.waypoints, tolerance)
+      are_neighbors(a, b, document, tolerance)
+        and is_worth_a_row(document.points[a.point..=b.point], smoothing)
     }
   }
+}
+
+// Whether the walk makes both stops, `b` at a later point, and none at a point between them.
+spec fn are_neighbors(a: Stop, b: Stop, document: Document, tolerance: Int) -> Bool {
+  (points, waypoints) = (document.points, document.waypoints)
+  a.point < b.point
+    and stops.belongs(a, points, waypoints, tolerance)
+    and stops.belongs(b, points, waypoints, tolerance)
+    and not any other: Stop {
+      a.point < other.point < b.point and stops.belongs(other, points, waypoints, tolerance)
+    }
+}
+
+// 5 m is the least that prints as 0.01 km, and half a meter the least that prints as 1 m.
+spec fn is_worth_a_row(points: [Point], smoothing: Int) -> Bool {
+  trail.walked(points) >= 5000
+    or trail.smoothed_climb(points, smoothing) >= 500
+    or trail.gap_count(points) > 0
+    or trail.lacks_elevation(points)
 }
 
 // Each visit bears its own waypoint's name, and is a repeat just if that waypoint came earlier.

@@ -40,17 +40,17 @@ Options is cli.Cli {
 // Returns none if the card isn't timed.
 fn Options.times_for(self, planned: itinerary.Itinerary) -> timetable.Timetable? {
   claim fails
-    == (@start is not none and any rest in @rests { not (1 < rest.stop < planned.visits.size) })
+    == (@start is not none and any rest in @rests { not (1 < rest.stop < planned.lines().size) })
   claim if succeeds {
     match (@start, result) {
       (some(start), some(times)) =>
-        timetable.is_timetable_for(times, planned.legs, start, @speed(), @rests)
+        timetable.is_timetable_for(times, planned.rows(), start, @speed(), @rests)
       (none, none) => true
       else => false
     }
   }
 
-  timetable.plan(planned.legs, try @start, @speed(), @rests)
+  timetable.plan(planned.rows(), try @start, @speed(), @rests)
 }
 
 fn Options.speed(self) -> timetable.Speed {

@@ -539,3 +539,99 @@ test "a misplaced rest is reported after the warnings, unless there's no card an
     }
   })
 }
+
+fn start_and_finish() -> Text {
+  walk_file(
+    [("0", "Start"), ("0", "Finish"), ("0.01", "Summit")],
+    [[("0", "100"), ("0.01", "250"), ("0", "100")]],
+  )
+}
+
+test "stops at one spot share a line, and each keeps its own (again)" with scenarios {
+  stdout = """
+    Trail card
+    ==========
+
+             Distance     Climb
+      1. Start / Finish
+      |       1.11 km     150 m
+      2. Summit
+      |       1.11 km       0 m
+      3. Start (again) / Finish (again)
+    ---------------------------
+    Total     2.22 km     150 m
+
+    """
+  with_tool(() => {
+    expect run_command("-", input: start_and_finish()) == CommandResult { stdout }
+  })
+}
+
+test "a shared line has one line of clock times, and rests go by its number" with scenarios {
+  stdout = """
+    Trail card
+    ==========
+
+             Distance     Climb      Time
+      1. Start / Finish
+         leave 09:00
+      |       1.11 km     150 m      0h32
+      2. Summit
+         arrive 09:32, rest 30 min, leave 10:02
+      |       1.11 km       0 m      0h17
+      3. Start (again) / Finish (again)
+         arrive 10:19
+    -------------------------------------
+    Total     2.22 km     150 m      0h49
+
+    Times allow 4.0 km/h, plus an hour for each 600 m of climb.
+
+    """
+  with_tool(() => {
+    expect run_command("- --start 09:00 --rest 2=30", input: start_and_finish())
+      == CommandResult { stdout }
+    for (stop, why) in [(1, "is the first"), (3, "is the last"), (4, "isn't on the card")] {
+      stderr = "trailcard: --rest {stop}=30 can't be used, because stop {stop} {why}\n"
+      expect run_command("- --start 09:00 --rest {stop}=30", input: start_and_finish())
+        == CommandResult { exit_code: 2, stderr }
+    }
+  })
+}
+
+const too_few_stops = "<stdin>: the file is valid, but there's no card, because "
+  + "its track makes fewer than two stops at named waypoints\n"
+
+test "stops that all come to one line make no card" with scenarios {
+  input = walk_file(
+    [("0.01", "Cairn"), ("0.01", "Trig point")],
+    [[("0", "100"), ("0.01", "250"), ("0.02", "100")]],
+  )
+  arguments = each("-", "- --start 09:00 --rest 1=5")
+  with_tool(() => {
+    expect run_command(arguments, input: input)
+      == CommandResult { exit_code: 3, stderr: too_few_stops }
+  })
+}
+
+test "a leg with a gap keeps its row, though it measures nothing" with scenarios {
+  pier = each("0.01", "0.00001")
+  input = walk_file([("0", "Ferry"), (pier, "Pier")], [[("0", "100")], [(pier, "100")]])
+  stdout = """
+    Trail card
+    ==========
+
+             Distance     Climb
+      1. Ferry
+      |       0.00 km       0 m  1 GAP
+      2. Pier
+    ---------------------------
+    Total     0.00 km       0 m  1 GAP
+
+    GAP: the recording breaks off. No distance or climb is counted across
+      the break, so the real leg may be longer and climb more.
+
+    """
+  with_tool(() => {
+    expect run_command("-", input: input) == CommandResult { stdout }
+  })
+}

@@ -252,26 +252,37 @@ fn Figures.row(self, label: Str, time: Str) -> Text {
   row + "\n"
 }
 
+// A row is left out if this is all that it would say.
+fn Figures.is_left_out(self) -> Bool { @row("", "") == "     0.00 km       0 m\n" }
+
 // Each stop is a point and a waypoint.
 fn Walk.card(self, route: [(Int, Int)], point_count: Int) -> Text {
   var card = "Trail card\n==========\n\n         Distance     Climb", legs = List<Figures>()
   card += if @timing is none { "\n" } else { "      Time\n" }
+  var names = "", decimeters = 0
   for i, (at, waypoint) in route {
-    if i > 0 {
-      leg = @figures(route[i - 1].0, at)
+    again = if route[..i].any(earlier => earlier.1 == waypoint) { " (again)" } else { "" }
+    names += "{@name(waypoint) else panic("it's a stop")}{again}"
+    onward = route.get(i + 1).map(next => @figures(at, next.0))
+    decimeters += onward?.decimeters else 0
+    if onward is some(leg) and leg.is_left_out() {
+      names += " / "
+      continue
+    }
+
+    card += "{"{legs.size + 1}".pad_start(3)}. {names}\n"
+    names = ""
+    if @timing is some(timing) { card += timing.clock_line(legs) }
+    if onward is some(leg) {
       card += leg.row("  |  ", @time([leg]))
       legs.push(leg)
     }
-
-    again = if route[..i].any(earlier => earlier.1 == waypoint) { " (again)" } else { "" }
-    card += "{"{i + 1}".pad_start(3)}. {@name(waypoint) else panic("it's a stop")}{again}\n"
-    if @timing is some(timing) { card += timing.clock_line(legs) }
   }
 
   // Only the climb is added up from the legs, since a rise isn't counted over a stop that has no
   // elevation.
   (first, last) = (route[0].0, route[route.size - 1].0)
-  total = Figures { ..@figures(first, last), decimeters: legs.sum(leg => leg.decimeters) }
+  total = Figures { ..@figures(first, last), decimeters }
   card += "-".repeat(if @timing is none { 27 } else { 37 }) + "\n" + total.row("Total", @time(legs))
 
   var notes = ""
@@ -363,16 +374,22 @@ fn Walk.expected(self) -> CommandResult {
     }
   }
 
+  route.sort_by(((at, waypoint)) => (at, @progress(at, waypoint), waypoint))
+  var line_count = route.size
+  for i in 1..route.size {
+    if @figures(route[i - 1].0, route[i].0).is_left_out() { line_count -= 1 }
+  }
+
   var stderr = printed(warnings)
-  if route.size < 2 {
+  if line_count < 2 {
     stderr += "{no_card} its track makes fewer than two stops at named waypoints\n"
     return CommandResult { exit_code: 3, stderr }
   }
 
-  if rests.first_where(rest => not (1 < rest.stop < route.size)) is some(rest) {
+  if rests.first_where(rest => not (1 < rest.stop < line_count)) is some(rest) {
     why = match rest.stop {
       1 => "is the first"
-      stop if stop == route.size => "is the last"
+      stop if stop == line_count => "is the last"
       else => "isn't on the card"
     }
 
@@ -380,7 +397,6 @@ fn Walk.expected(self) -> CommandResult {
     return CommandResult { exit_code: 2, stderr: "{stderr}because stop {rest.stop} {why}\n" }
   }
 
-  route.sort_by(((at, waypoint)) => (at, @progress(at, waypoint), waypoint))
   CommandResult { stdout: @card(route, point_count), stderr }
 }
 
