@@ -635,3 +635,128 @@ test "a leg with a gap keeps its row, though it measures nothing" with scenarios
     expect run_command("-", input: input) == CommandResult { stdout }
   })
 }
+
+test "several legs make one line, and their meters count only in the total" with scenarios {
+  input = walk_file(
+    [
+      ("0", "Gate"),
+      ("0.01008", "Shelter"),
+      ("0.01", "Cairn"),
+      ("0.01004", "Trig point"),
+      ("0.02008", "Tarn"),
+    ],
+    [
+      [
+        ("0", "100"),
+        ("0.01", "250"),
+        ("0.01004", "250.4"),
+        ("0.01008", "250.8"),
+        ("0.02008", "200"),
+      ],
+    ],
+  )
+  stdout = """
+    Trail card
+    ==========
+
+             Distance     Climb
+      1. Gate
+      |       1.11 km     150 m
+      2. Cairn / Trig point / Shelter
+      |       1.11 km       0 m
+      3. Tarn
+    ---------------------------
+    Total     2.23 km     151 m
+
+    """
+  with_tool(() => {
+    expect run_command("-", input: input) == CommandResult { stdout }
+  })
+}
+
+test "a leg of 0.01 km, or one that climbs 1 m, keeps its row" with scenarios {
+  input = walk_file(
+    [
+      ("0", "Gate"),
+      ("0.000044", "Sign"),
+      ("0.00009", "Stile"),
+      ("0.0001", "Step"),
+      ("0.0101", "Hut"),
+    ],
+    [
+      [
+        ("0", "100"),
+        ("0.000044", "100.499"),
+        ("0.00009", "100"),
+        ("0.0001", "100.5"),
+        ("0.0101", "160.5"),
+      ],
+    ],
+  )
+  stdout = """
+    Trail card
+    ==========
+
+             Distance     Climb
+      1. Gate / Sign
+      |       0.01 km       0 m
+      2. Stile
+      |       0.00 km       1 m
+      3. Step
+      |       1.11 km      60 m
+      4. Hut
+    ---------------------------
+    Total     1.12 km      61 m
+
+    """
+  with_tool(() => {
+    expect run_command("-", input: input) == CommandResult { stdout }
+  })
+}
+
+test "a repeat can share its line with a first visit" with scenarios {
+  input = walk_file(
+    [("0", "Car park"), ("0.01", "Summit"), ("-0.0006", "Cafe")],
+    [[("0", "100"), ("0.01", "250"), ("-0.0003", "100")]],
+  )
+  stdout = """
+    Trail card
+    ==========
+
+             Distance     Climb
+      1. Car park
+      |       1.11 km     150 m
+      2. Summit
+      |       1.15 km       0 m
+      3. Car park (again) / Cafe
+    ---------------------------
+    Total     2.26 km     150 m
+
+    """
+  with_tool(() => {
+    expect run_command("-", input: input) == CommandResult { stdout }
+  })
+}
+
+test "a short leg whose climb is unknown keeps its row" with scenarios {
+  input = walk_file(
+    [("0", "Gate"), ("0", "Sign"), ("0.00001", "Stile")],
+    [[("0", ""), ("0.00001", "100")]],
+  )
+  with_tool(() => {
+    expect run_command("-", input: input).stdout
+      .contains("  1. Gate / Sign\n  |       0.00 km   unknown  CLIMB INCOMPLETE\n  2. Stile\n")
+  })
+}
+
+test "the smoothed climb decides whether a leg has a row" with scenarios {
+  input = walk_file(
+    [("0", "Cairn"), ("0.00002", "Trig point")],
+    [[("0", "100"), ("0.00001", "103"), ("0.00002", "100")]],
+  )
+  with_tool(() => {
+    expect run_command("-", input: input).stdout.contains("  |       0.00 km       3 m\n")
+    expect run_command("- --smooth 10", input: input)
+      == CommandResult { exit_code: 3, stderr: too_few_stops }
+  })
+}

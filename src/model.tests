@@ -6,7 +6,8 @@ import ./main
 import ./places { Place, textbook_distance }
 
 // A walk stays on a small grid, so that it often comes back to a waypoint or ties with itself.
-// The rows are 44.478 m apart, and the columns are from 30 m to 90 m apart.
+// The rows are 44.478 m apart, and the columns are from 30 m to 90 m apart. On the summit
+// they're 4.448 m apart, so a leg of one step prints as 0.00 km, and a leg of two doesn't.
 type Row = Int where 0 <= it <= 9
 type Column = Int where -1 <= it <= 1
 type Mark { row: Row, column: Column }
@@ -17,6 +18,7 @@ table Region   | north: Int  | east: Int    | column_step: Int {
   alps         | 46_500_000  | 8_000_000    | 400
   antimeridian | -16_800_000 | -180_000_000 | 700
   north_pole   | 89_996_400  | 30_000_000   | 13_000_000
+  summit       | 0           | 0            | 40
 }
 
 // A way to write that there's no elevation, other than leaving the element out.
@@ -444,7 +446,31 @@ test "a timed card matches the model" (
   })
 }
 
-// If the two formulas rounded any distance differently, the test above would fail only now and
+type Bump = Int where 0 <= it <= 7
+type Shuffle { column: Column, elevation: Bump? }
+
+// Few of them have legs that are only just too small for a row, or only just large enough. Here the
+// walker shuffles among three waypoints that are a step apart, and stops at each.
+test "stops that are a few meters apart match the model" (
+  shuffles: List<List<Shuffle>>,
+  smooth: SmoothingMeters?,
+  timing: Timing?,
+) with scenarios {
+  segments = shuffles.map(steps => Segment {
+    fixes: steps.map(step => Fix {
+      mark: Mark { row: 0, column: step.column },
+      elevation: step.elevation,
+      no_data: none,
+    }),
+    starts_track: false,
+  })
+
+  marks = [-1, 0, 1].map(column => Mark { row: 0, column })
+  waypoints = marks.map(mark => Sign { mark, label: :unique_name, no_data: none })
+  expect_as_modeled(Walk { region: :summit, segments, waypoints, tolerance: 0, smooth, timing })
+}
+
+// If the two formulas rounded any distance differently, the tests above would fail only now and
 // then.
 test "on the grid, the model's distances are the program's to the millimeter" {
   region = each(Region.all)
