@@ -86,11 +86,14 @@ fn stop_lines(visits: [Visit], times: Timetable?, index: Size) -> Text {
 // The names have a line to themselves, so that a long one can't push the figures off the page.
 fn stop_line(visits: [Visit], index: Size) -> Text {
   claim every visit in visits { result.contains(printf.replace_control_chars(visit.name)) }
+  claim result.bytes.ends_with(". " + visits.map(visit => stop_name(visit)).join(" / ") + "\n")
 
   "{"{index + 1}".pad_start(3)}. {visits.map(visit => stop_name(visit)).join(" / ")}\n"
 }
 
 fn stop_name(visit: Visit) -> Text {
+  claim result.starts_with(printf.replace_control_chars(visit.name))
+
   printf.replace_control_chars(visit.name) + if visit.is_repeat { " (again)" } else { "" }
 }
 
