@@ -43,6 +43,23 @@ rests=$(awk 'BEGIN { for (i = 2; i <= 5001; i++) printf " --rest %d=1", i }')
 grep -q '^Total 4003022888.40 km 11200000000 m 8118046666h40$' card
 grep -q '^     arrive 22:00 (day 338251948)$' card
 
+# A million stops that share one line, with a step of 1,112 mm from each to the next, and then one
+# leg that has a row. The steps count only in the total's distance.
+awk -v header="$header" 'BEGIN {
+  printf "%s<wpt lat=\"0\" lon=\"0\"><name>A</name></wpt>", header
+  printf "<wpt lat=\"0\" lon=\"0.00001\"><name>B</name></wpt>"
+  printf "<wpt lat=\"0\" lon=\"0.01001\"><name>C</name></wpt><trk><trkseg>"
+  for (i = 0; i < 1000000; i++) {
+    printf "<trkpt lat=\"0\" lon=\"0.0000%d\"><ele>0</ele></trkpt>", i % 2
+  }
+  printf "<trkpt lat=\"0\" lon=\"0.01001\"><ele>0</ele></trkpt></trkseg></trk></gpx>"
+}' > near.gpx
+(ulimit -t 20; exec "$PROGRAM" near.gpx --tolerance 0 --start 09:00) > card
+[ "$(grep '^  1\. A / B / A (again) / B (again) / ' card | tr -cd / | wc -c)" -eq 999999 ]
+grep -q '^  |       1.11 km       0 m      0h17$' card
+grep -q '^  2\. C$' card
+grep -q '^Total  1113.11 km       0 m      0h17$' card
+
 # A million nested elements that are never closed.
 code=0
 awk -v header="$header" 'BEGIN {
