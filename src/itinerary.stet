@@ -64,6 +64,8 @@ pub fn Itinerary.lines(self) -> List<[Visit]> {
   var lines = List<[Visit]>(), first = 0
   for index, leg in @legs {
     invariant 0 <= first <= index and lines.size == rows_before(@legs, index)
+
+    // The finished lines hold all the visits before `first`, where the next line begins.
     invariant lines.flat_map(line => line) == @visits[..first]
     invariant every i in 0..index {
       row = rows_before(@legs, i)
