@@ -35,8 +35,22 @@ Only the card goes to standard output. Warnings and errors go to standard error,
 | 0 | The card was printed, perhaps with warnings. |
 | 1 | The file is malformed, invalid or of an unsupported kind. One fault is reported: the first, except that faults in the encoding, and characters that XML forbids, are looked for before any other. Within a tag, coordinates are checked in a fixed order, such as `lat` and then `lon`. |
 | 2 | The command line is wrong, the file can't be read, or the card or its warnings can't be written. |
-| 3 | The file is valid, but has no track or makes fewer than two stops. |
+| 3 | The file is valid, but has no track or makes fewer than two stops. Stops that share a line count as one. |
 | 141 | The card was sent to a pipe that nobody was reading any more. |
+
+## Stops at the same spot
+A leg that would print as `0.00 km` and `0 m` has no row, and its two stops share a line:
+
+             Distance     Climb
+      1. Start / Finish
+      |       1.11 km     150 m
+      2. Summit
+      |       1.11 km       0 m
+      3. Start (again) / Finish (again)
+
+Each leg is judged by its own printed figures, and several in a row make one line. That line counts as one stop: it has one number, which `--rest` goes by, and one line of clock times. The few meters that are left out still count in the total, and in no other row.
+
+**A leg with a gap, or a climb of `unknown`, always keeps its row,** so that its mark is seen.
 
 ## A timed card
 `--start HH:MM` adds each leg's time, and when the group is at each stop:
@@ -104,10 +118,11 @@ The whole file has to be well-formed XML 1.0 with namespaces, in UTF-8, ISO-8859
 - **Smoothing.** A leg's climb is the sum of the rises between the elevations that the rule above keeps. That's never more than its climb without smoothing, and no stretch counts for less than the rise from its first known elevation to its last.
 - **Stops.** Each pass that comes within the tolerance of a named waypoint makes exactly one stop, at the first of its nearest points, and there are no other stops. They're in the order of their track points. Each bears its own waypoint's name, and is flagged as a repeat just if that waypoint came earlier.
 - **Waypoints.** If there's a card, every waypoint is on it or gets a warning. If there's a track, a waypoint gets a warning, with its own line and column, just if it has no name or no track point within the tolerance.
-- **Legs and the total.** Each leg measures the track from its stop to the next. The total is the sum of the legs, and keeps their marks. Its distance and gaps are those of the track from the first stop to the last, and the lengths that aren't counted are those before and after that.
-- **Times.** A leg's time is the fewest whole minutes that are enough for its distance, to the nearest 10 m, and its climb, to the nearest meter. The total is the sum of those. Each clock time is the start plus the leg times and rests before it. A leg's time is marked just if it has a gap or an incomplete climb, the total just if any leg is, and a clock time just if any leg before it is.
-- **The card.** Each leg's row is between the lines with its two stops' names, and the total has a row too. A row ends with its climb, to the nearest meter or `unknown`, its time if the card is timed, and exactly its own marks. Each mark's footnote is there, and that includes `>`. On a timed card, the line after each stop's name gives that stop's times and rest, with the day past midnight and `or later` if they're marked.
-- **The command.** A file that the reader accepts exits with 3 if it makes fewer than two stops. Otherwise it gives a card, unless a rest is at the first stop, the last or one that isn't on the card, which exits with 2 after the warnings. The card is printed whole, or the exit code isn't 0. It's only printed once every warning's write to standard error has succeeded, and if one fails the exit code is 2. A file that the reader refuses gives no card, and exits with 1.
+- **Legs and the total.** Each leg measures the track from its stop to the next. The total is the sum of the legs, with or without a row, and keeps their marks. Its distance and gaps are those of the track from the first stop to the last, and the lengths that aren't counted are those before and after that.
+- **Shared lines.** A leg has no row just if it's under 5 m long, climbs under half a meter, and has no gap or incomplete climb. Every other leg is a row with its own figures, from the last stop of one line to the first of the next. Together, the lines hold each stop once, in the same order.
+- **Times.** These go by the lines, and the legs that have a row. A leg's time is the fewest whole minutes that are enough for its distance, to the nearest 10 m, and its climb, to the nearest meter. The total is the sum of those. Each clock time is the start plus the leg times and rests before it. A leg's time is marked just if it has a gap or an incomplete climb, the total just if any leg is, and a clock time just if any leg before it is.
+- **The card.** Each row is between the lines with its two stops' names, and the total has a row too. A line has all its stops' names, in order, joined by ` / `. A row ends with its climb, to the nearest meter or `unknown`, its time if the card is timed, and exactly its own marks. Each mark's footnote is there, and that includes `>`. On a timed card, the line after each stop's name gives that stop's times and rest, with the day past midnight and `or later` if they're marked.
+- **The command.** A file that the reader accepts exits with 3 if its stops come to fewer than two lines. Otherwise it gives a card, unless a rest is at the first line, the last or one that isn't on the card, which exits with 2 after the warnings. The card is printed whole, or the exit code isn't 0. It's only printed once every warning's write to standard error has succeeded, and if one fails the exit code is 2. A file that the reader refuses gives no card, and exits with 1.
 
 **Where the proofs stop.** They start from what the reader returns, and take the distance between two points as the formula gives it. They don't cover what the line for a warning or an error says. They say what the card holds, but not that it holds nothing else. They don't rule out a crash, or a run that never ends. Just two things are proved inside the reader: that it reads each element up to its own end and no further, and that as it reads a `trkseg`, it joins those points to each other and to no earlier point.
 
@@ -117,6 +132,6 @@ The whole file has to be well-formed XML 1.0 with namespaces, in UTF-8, ISO-8859
 - The distance formula, which is compared with another one.
 - Which of two waypoints at the same track point the walker comes to first.
 - The rest of the text: the title, the columns, the stops' numbers, "(again)", the kilometers, the "Not counted" notes, the footnotes that give the smoothing and the speeds, the footnotes' order, and the wording and order of warnings and errors.
-- All of it together. On generated walks, the whole output and the exit code are compared with a plain model's. The walks lie at the equator, in the Alps, across the 180th meridian and at the pole, with tolerances from 0 to 250 m, and "no data" elevations in many spellings. They're run with and without smoothing, times and rests. Scripts also run a million-point track, a timed card of 200,000 legs, and files with very long names, which have to be read in a few seconds.
+- All of it together. On generated walks, the whole output and the exit code are compared with a plain model's. The walks lie at the equator, in the Alps, across the 180th meridian, at the pole and among stops a few meters apart, with tolerances from 0 to 250 m, and "no data" elevations in many spellings. They're run with and without smoothing, times and rests. Scripts also run a million-point track, a timed card of 200,000 legs, a line of a million stops, and files with very long names, which have to be read in a few seconds.
 
 **Checked at run time:** the ranges of coordinates and elevations, as they're read. So are the indexes and sums that aren't proved safe, and the program stops if one of those fails.
