@@ -114,24 +114,31 @@ The whole file has to be well-formed XML 1.0 with namespaces, in UTF-8, ISO-8859
 ## What's proved, and what's tested
 **Proved,** for any points and waypoints that were read, and any options that were accepted:
 - **Gaps.** A leg's distance and climb come only from within its segments, and a gap adds nothing to either. Its count of gaps is exact.
-- **Climb.** Whatever the missing elevations really were, a leg's climb is never more than they would have given, and nor is the total. Without smoothing, it's exactly that unless it's flagged incomplete. With or without, it's flagged just when a step within a segment lacks an elevation.
-- **Smoothing.** A leg's climb is the sum of the rises between the elevations that the rule above keeps. That's never more than its climb without smoothing, and no stretch counts for less than the rise from its first known elevation to its last.
-- **Stops.** Each pass that comes within the tolerance of a named waypoint makes exactly one stop, at the first of its nearest points, and there are no other stops. They're in the order of their track points. Each bears its own waypoint's name, and is flagged as a repeat just if that waypoint came earlier.
-- **Waypoints.** If there's a card, every waypoint is on it or gets a warning. If there's a track, a waypoint gets a warning, with its own line and column, just if it has no name or no track point within the tolerance.
-- **Legs and the total.** Each leg measures the track from its stop to the next. The total is the sum of the legs, with or without a row, and keeps their marks. Its distance and gaps are those of the track from the first stop to the last, and the lengths that aren't counted are those before and after that.
-- **Shared lines.** A leg has no row just if it's under 5 m long, climbs under half a meter, and has no gap or incomplete climb. Every other leg is a row with its own figures, from the last stop of one line to the first of the next. Together, the lines hold each stop once, in the same order.
-- **Times.** These go by the lines, and the legs that have a row. A leg's time is the fewest whole minutes that are enough for its distance, to the nearest 10 m, and its climb, to the nearest meter. The total is the sum of those. Each clock time is the start plus the leg times and rests before it. A leg's time is marked just if it has a gap or an incomplete climb, the total just if any leg is, and a clock time just if any leg before it is.
+- **Climb.** Whatever the missing elevations really were, no leg or total has more climb than they would have given. Without smoothing, a climb that isn't marked incomplete is exact. A climb is marked incomplete exactly when one of its steps within a segment lacks an elevation.
+- **Smoothing.** A leg's climb follows the rule under "How it measures". It's never more than the climb without smoothing, and no stretch counts for less than the rise from its first known elevation to its last.
+- **Stops.** A pass of a named waypoint lasts until a track point is more than twice the tolerance away. Each pass that has a track point within the tolerance makes one stop, at its nearest point (the first, in a tie), and there are no other stops. Stops are in the order of their track points, and each has its own waypoint's name.
+- **Waypoints.** If there's a card, every waypoint is on it or gets a warning. If there's a track, the waypoints that are left off with a warning are exactly those with no name, or no track point within the tolerance.
+- **Legs and the total.** Each leg measures the track from its stop to the next. The total is the sum of the legs, with or without a row, and keeps their marks. Its distance and gaps are those of the track from the first stop to the last. The lengths that aren't counted are those of the track before the first stop and after the last.
+- **Shared lines.** A leg loses its row exactly when it's under 5 m long, climbs under half a meter, and has no gap or incomplete climb. Every other leg is a row with its own figures, from the last stop of one line to the first of the next. Together, the lines hold each stop once, in the same order.
+- **Times.** These go by the lines, and the legs that have a row. A leg's time is the fewest whole minutes that are enough for its distance, to the nearest 10 m, and its climb, to the nearest meter. The total is the sum of those. Each clock time is the start plus the leg times and rests before it. A gap or an incomplete climb marks its leg's time, the total and every later clock time. No other time is marked.
 - **The card.** Each row is between the lines with its two stops' names, and the total has a row too. A line has all its stops' names, in order, joined by ` / `. A row ends with its climb, to the nearest meter or `unknown`, its time if the card is timed, and exactly its own marks. Each mark's footnote is there, and that includes `>`. On a timed card, the line after each stop's name gives that stop's times and rest, with the day past midnight and `or later` if they're marked.
-- **The command.** A file that the reader accepts exits with 3 if its stops come to fewer than two lines. Otherwise it gives a card, unless a rest is at the first line, the last or one that isn't on the card, which exits with 2 after the warnings. The card is printed whole, or the exit code isn't 0. It's only printed once every warning's write to standard error has succeeded, and if one fails the exit code is 2. A file that the reader refuses gives no card, and exits with 1.
+- **Exit codes.** A file that the reader refuses gives no card, and exits with 1. One whose stops come to fewer than two lines exits with 3. Any other gives a card, unless a rest is at the first line, the last or one that isn't on the card, which exits with 2 after the warnings.
+- **Failed output.** The card is only printed once every warning has been written. If a warning can't be written, or the card can't be printed whole, the exit code isn't 0.
 
-**Where the proofs stop.** They start from what the reader returns, and take the distance between two points as the formula gives it. They don't cover what the line for a warning or an error says. They say what the card holds, but not that it holds nothing else. They don't rule out a crash, or a run that never ends. Just two things are proved inside the reader: that it reads each element up to its own end and no further, and that as it reads a `trkseg`, it joins those points to each other and to no earlier point.
+**Where the proofs stop:**
+- They start from what the reader returns. Just two things are proved inside the reader: it reads each element up to its own end and no further, and it joins the points of a `trkseg` to each other and to no earlier point.
+- They show that distances are added up rightly. The distance between two points, and the kilometers as they're printed, are only tested.
+- They show that a warning or an error is written, but not what it says, or that it prints the right line and column.
+- They show that each row is on the card with its two stops, but not that the rows are printed in order, or that nothing else is printed.
+- They don't rule out a crash, or a run that never ends.
 
 **Only tested:**
 - Reading the file: its XML, names and numbers, that every segment and point is found, which elevations are missing, which files are refused (including those with an impossible coordinate), and the lines and columns. The tests include generated files with a known fault, and damaged ones.
 - Reading the options: their forms and ranges, which of them need `--start`, two rests at one stop, and that an error names the option.
+- That the file that's read is the one that you named, and the exit code if it can't be read or the command line is wrong.
 - The distance formula, which is compared with another one.
 - Which of two waypoints at the same track point the walker comes to first.
-- The rest of the text: the title, the columns, the stops' numbers, "(again)", the kilometers, the "Not counted" notes, the footnotes that give the smoothing and the speeds, the footnotes' order, and the wording and order of warnings and errors.
+- The rest of the text: the title, the columns, the rows' order, the stops' numbers, "(again)", the kilometers, the "Not counted" notes, the footnotes that give the smoothing and the speeds, the footnotes' order, and the wording and order of warnings and errors.
 - All of it together. On generated walks, the whole output and the exit code are compared with a plain model's. The walks lie at the equator, in the Alps, across the 180th meridian, at the pole and among stops a few meters apart, with tolerances from 0 to 250 m, and "no data" elevations in many spellings. They're run with and without smoothing, times and rests. Scripts also run a million-point track, a timed card of 200,000 legs, a line of a million stops, and files with very long names, which have to be read in a few seconds.
 
 **Checked at run time:** the ranges of coordinates and elevations, as they're read. So are the indexes and sums that aren't proved safe, and the program stops if one of those fails.
