@@ -249,26 +249,34 @@ test "an encoding's name isn't quoted unless it's ASCII" with scenarios {
   })
 }
 
-// A walk along the equator. Each stop is a longitude and a name, and each point of a segment is a
+// Each stop is a latitude, a longitude and a name. Each point of a segment is a latitude, a
 // longitude and an elevation, which is left out if it's empty.
-fn walk_file(stops: [(Str, Str)], segments: [List<(Str, Str)>]) -> Text {
+fn gpx_file(stops: [(Str, Str, Str)], segments: [List<(Str, Str, Str)>]) -> Text {
   var file = "{header}\n"
-  for (lon, name) in stops {
-    file += "<wpt lat='0' lon='{lon}'><name>{name}</name></wpt>\n"
+  for (lat, lon, name) in stops {
+    file += "<wpt lat='{lat}' lon='{lon}'><name>{name}</name></wpt>\n"
   }
 
   file += "<trk>\n"
   for segment in segments {
     file += "<trkseg>\n"
-    for (lon, elevation) in segment {
+    for (lat, lon, elevation) in segment {
       ele = if elevation.is_empty() { "" } else { "<ele>{elevation}</ele>" }
-      file += "<trkpt lat='0' lon='{lon}'>{ele}</trkpt>\n"
+      file += "<trkpt lat='{lat}' lon='{lon}'>{ele}</trkpt>\n"
     }
 
     file += "</trkseg>\n"
   }
 
   file + "</trk></gpx>\n"
+}
+
+// A walk along the equator, so the latitudes are left out.
+fn walk_file(stops: [(Str, Str)], segments: [List<(Str, Str)>]) -> Text {
+  gpx_file(
+    stops.map(((lon, name)) => ("0", lon, name)),
+    segments.map(segment => segment.map(((lon, elevation)) => ("0", lon, elevation))),
+  )
 }
 
 test "smoothing leaves out small changes, and says so" with scenarios {
@@ -511,6 +519,7 @@ test "the clock runs past midnight, and a rest keeps its arrival's mark" with sc
     CLIMB INCOMPLETE: some elevations are missing. The figure comes from
       the known ones alone, so the real climb may be more.
     Not counted: 1.11 km of track before the first stop.
+      It climbs 50 m.
     Times allow 4.0 km/h, plus an hour for each 600 m of climb.
     >: the time leaves out a gap or unknown climb, so allow longer.
 
@@ -758,5 +767,130 @@ test "the smoothed climb decides whether a leg has a row" with scenarios {
     expect run_command("-", input: input).stdout.contains("  |       0.00 km       3 m\n")
     expect run_command("- --smooth 10", input: input)
       == CommandResult { exit_code: 3, stderr: too_few_stops }
+  })
+}
+
+test "the climb after the last stop is in its note, and not in the total" with scenarios {
+  input = gpx_file(
+    [("46", "7", "Car park"), ("46.005", "7", "Hut"), ("46.00585", "7", "Lake")],
+    [
+      [
+        ("46", "7", "1000"),
+        ("46.005", "7", "1000"),
+        ("46.00585", "7", "940"),
+        ("46.005", "7", "1000"),
+      ],
+    ],
+  )
+  stdout = """
+    Trail card
+    ==========
+
+             Distance     Climb
+      1. Car park
+      |       0.56 km       0 m
+      2. Hut
+      |       0.09 km       0 m
+      3. Lake
+    ---------------------------
+    Total     0.65 km       0 m
+
+    Not counted: 0.09 km of track after the last stop.
+      It climbs 60 m.
+
+    """
+  with_tool(() => {
+    expect run_command("-", input: input) == CommandResult { stdout }
+  })
+}
+
+// Each point is a latitude and an elevation.
+fn past_gate_and_tarn(segments: [List<(Str, Str)>]) -> Text {
+  gpx_file(
+    [("46.01", "7", "Gate"), ("46.02", "7", "Tarn")],
+    segments.map(segment => segment.map(((lat, elevation)) => (lat, "7", elevation))),
+  )
+}
+
+test "an uncounted climb that may be short says so, and marks nothing else" with scenarios {
+  input = past_gate_and_tarn([
+    [("46", "900"), ("46.005", ""), ("46.01", "1000"), ("46.02", "1050"), ("46.025", "1070")],
+    [("46.04", "1500"), ("46.045", "1510")],
+  ])
+  stdout = """
+    Trail card
+    ==========
+
+             Distance     Climb      Time
+      1. Gate
+         leave 09:00
+      |       1.11 km      50 m      0h22
+      2. Tarn
+         arrive 09:22
+    -------------------------------------
+    Total     1.11 km      50 m      0h22
+
+    Not counted: 1.11 km of track before the first stop.
+      It climbs at least 100 m.
+    Not counted: 1.11 km of track after the last stop.
+      It climbs at least 30 m.
+    Times allow 4.0 km/h, plus an hour for each 600 m of climb.
+
+    """
+  with_tool(() => {
+    expect run_command("- --start 09:00", input: input) == CommandResult { stdout }
+  })
+}
+
+const gate_to_tarn = """
+  Trail card
+  ==========
+
+           Distance     Climb
+    1. Gate
+    |       1.11 km      50 m
+    2. Tarn
+  ---------------------------
+  Total     1.11 km      50 m
+
+  """
+
+test "an uncounted climb may be unknown, and one of 0 m has no line" with scenarios {
+  input = past_gate_and_tarn([[("46", ""), ("46.01", "1000"), ("46.02", "1050"), ("46.03", "900")]])
+  stdout = """
+    {gate_to_tarn}
+    Not counted: 1.11 km of track before the first stop.
+      Its climb is unknown.
+    Not counted: 1.11 km of track after the last stop.
+
+    """
+  with_tool(() => {
+    expect run_command("-", input: input) == CommandResult { stdout }
+  })
+}
+
+test "an uncounted climb is smoothed and rounded as a leg's is" with scenarios {
+  input = past_gate_and_tarn([
+    [
+      ("46", "980"),
+      ("46.002", "986"),
+      ("46.004", "981"),
+      ("46.006", "987"),
+      ("46.008", "982"),
+      ("46.01", "1000"),
+      ("46.02", "1050"),
+      ("46.03", "1050.4"),
+    ],
+  ])
+  stdout = """
+    {gate_to_tarn}
+    Not counted: 1.11 km of track before the first stop.
+      It climbs 20 m.
+    Not counted: 1.11 km of track after the last stop.
+    Climb is smoothed: changes of less than 10 m may be left out.
+
+    """
+  with_tool(() => {
+    expect run_command("- --smooth 10", input: input) == CommandResult { stdout }
   })
 }
