@@ -43,6 +43,8 @@ pub fn render(planned: Itinerary, times: Timetable? = none) -> Text {
   claim result.contains(figures("Total", itinerary.total(planned.legs), times?.total()))
   claim if planned.legs.any(leg => leg.gaps > 0) { result.contains(gap_note) }
   claim if planned.legs.any(leg => leg.is_climb_incomplete) { result.contains(incomplete_note) }
+  claim result.contains(not_counted(planned.track_before, "before the first stop"))
+  claim result.contains(not_counted(planned.track_after, "after the last stop"))
   claim result.contains(smoothing_note(planned.smoothing))
   claim if has_marked_time(times) { result.contains(longer_note) }
 
@@ -206,6 +208,8 @@ fn time_column(text: Str) -> Text { " {text}".pad_start(time_width) }
 fn footnotes(planned: Itinerary, total: Measure, times: Timetable?) -> Text {
   claim if total.gaps > 0 { result.contains(gap_note) }
   claim if total.is_climb_incomplete { result.contains(incomplete_note) }
+  claim result.contains(not_counted(planned.track_before, "before the first stop"))
+  claim result.contains(not_counted(planned.track_after, "after the last stop"))
   claim result.contains(smoothing_note(planned.smoothing))
   claim if has_marked_time(times) { result.contains(longer_note) }
 
@@ -213,8 +217,8 @@ fn footnotes(planned: Itinerary, total: Measure, times: Timetable?) -> Text {
   if total.gaps > 0 { notes.add(gap_note) }
   if total.is_climb_incomplete { notes.add(incomplete_note) }
   notes
-    + not_counted(planned.distance_before, "before the first stop")
-    + not_counted(planned.distance_after, "after the last stop")
+    + not_counted(planned.track_before, "before the first stop")
+    + not_counted(planned.track_after, "after the last stop")
     + smoothing_note(planned.smoothing)
     + time_notes(times)
 }
@@ -239,9 +243,25 @@ fn time_notes(times: Timetable?) -> Text {
     + if timed.total().may_be_more { longer_note } else { "" }
 }
 
-fn not_counted(distance: Millimeters, place: Str) -> Text {
-  if hundredths_of_km(distance) == 0 { return "" }
-  "Not counted: {kilometers(distance)} of track {place}.\n"
+// A note gives whatever climb a row for its track would, unless that's "0 m".
+spec fn climb_line_text(track: Measure) -> [u8] {
+  if track.climb < 500 {
+    return if track.is_climb_incomplete { "  Its climb is unknown.\n" } else { "" }
+  }
+
+  if track.gaps == 0 and not track.is_climb_incomplete {
+    "  It climbs " + climb_text(track) + ".\n"
+  } else {
+    "  It climbs at least " + climb_text(track) + ".\n"
+  }
+}
+
+fn not_counted(track: Measure, place: Str) -> Text {
+  claim result.is_empty() == (track.distance < 5000)
+  claim result.is_empty() or result.bytes.ends_with(place.bytes + ".\n" + climb_line_text(track))
+
+  if hundredths_of_km(track.distance) == 0 { return "" }
+  "Not counted: {kilometers(track.distance)} of track {place}.\n"
 }
 
 fn kilometers(distance: Millimeters) -> Text { "{decimal.text(hundredths_of_km(distance), 2)} km" }

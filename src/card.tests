@@ -10,8 +10,8 @@ fn one_leg(title: Text?, start: Str) -> Itinerary {
     title,
     visits: [visit(start), visit("Top")],
     legs: [Measure { distance: 1_205_000, climb: 45_499 }],
-    distance_before: 4999,
-    distance_after: 0,
+    track_before: Measure { distance: 4999 },
+    track_after: Measure {},
   }
 }
 
@@ -39,8 +39,8 @@ test "gaps, incomplete climbs, repeats and the ends of the track are marked" {
       Measure { distance: 12_000_000, climb: 1_310_000, is_climb_incomplete: true },
       Measure { distance: 40_000, climb: 499, gaps: 2, is_climb_incomplete: true },
     ],
-    distance_before: 5000,
-    distance_after: 300_000,
+    track_before: Measure { distance: 5000 },
+    track_after: Measure { distance: 300_000 },
   })
 
   expect card == """
@@ -73,6 +73,21 @@ test "a row is marked just when its leg has a gap or an incomplete climb" (leg: 
   expect row.contains("GAP") == (leg.gaps > 0)
   expect row.contains("CLIMB INCOMPLETE") == leg.is_climb_incomplete
   expect not (leg.is_climb_incomplete and row.contains(" 0 m"))
+}
+
+test "a note gives its track's climb from half a meter up, if there's a note at all" {
+  (track, line) = each(
+    (Measure { climb: 499 }, ""),
+    (Measure { climb: 499, gaps: 1 }, ""),
+    (Measure { climb: 499, is_climb_incomplete: true }, "  Its climb is unknown.\n"),
+    (Measure { gaps: 1, is_climb_incomplete: true }, "  Its climb is unknown.\n"),
+    (Measure { climb: 500 }, "  It climbs 1 m.\n"),
+    (Measure { climb: 500, gaps: 2 }, "  It climbs at least 1 m.\n"),
+    (Measure { climb: 1_310_000, is_climb_incomplete: true }, "  It climbs at least 1310 m.\n"),
+  )
+  expect not_counted(Measure { ..track, distance: 4999 }, "here") == ""
+  expect not_counted(Measure { ..track, distance: 5000 }, "here")
+    == "Not counted: 0.01 km of track here.\n{line}"
 }
 
 test "a name can't send commands to the terminal, or turn the text around" {

@@ -11,9 +11,9 @@ pub data Itinerary {
   title: Text?,
   visits: List<Visit>,
   legs: List<Measure>,
-  smoothing: Millimeters = 0,    // that the legs' climbs were measured with
-  distance_before: Millimeters,  // of track before the first stop
-  distance_after: Millimeters,   // of track after the last stop
+  smoothing: Millimeters = 0,  // that the climbs were measured with
+  track_before: Measure,       // up to the first stop
+  track_after: Measure,        // from the last stop on
 } where legs.size >= 1 and visits.size == legs.size + 1
 
 // 5 m is the least that prints as 0.01 km, and half a meter the least that prints as 1 m.
@@ -147,8 +147,8 @@ pub fn plan(
     visits: label(matching.stops, waypoints),
     legs,
     smoothing,
-    distance_before: trail.measure(points[..=first.point]).distance,
-    distance_after: trail.measure(points[last.point..]).distance,
+    track_before: trail.measure(points[..=first.point]),
+    track_after: trail.measure(points[last.point..]),
   }
 }
 
@@ -167,8 +167,8 @@ spec fn is_plan_for(
     })
     and trail.add_up_to(planned.legs, points[start..=end], smoothing)
     and planned.smoothing == smoothing
-    and planned.distance_before == trail.walked(points[..=start])
-    and planned.distance_after == trail.walked(points[end..])
+    and trail.describes(planned.track_before, points[..=start], smoothing)
+    and trail.describes(planned.track_after, points[end..], smoothing)
     and planned.title == document.title
 }
 

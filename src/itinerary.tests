@@ -31,7 +31,8 @@ test "legs run from each stop to the next, and the ends of the track are kept ap
     == [("Gate", false), ("Top", false), ("Gate", true)]
   expect planned.legs
     == [Measure { distance: 2 * step, climb: 2000 }, Measure { distance: 2 * step }]
-  expect planned.distance_before == step and planned.distance_after == 2 * step
+  expect planned.track_before == Measure { distance: step, climb: 1000 }
+  expect planned.track_after == Measure { distance: 2 * step }
   expect warnings.is_empty()
 }
 

@@ -241,10 +241,23 @@ fn Walk.time(self, legs: [Figures]) -> Text {
   "{mark}{minutes / 60}h{(minutes % 60).zero_pad(2)}".pad_start(10)
 }
 
-fn Figures.row(self, label: Str, time: Str) -> Text {
+fn Figures.climb(self) -> Text {
   meters = (@decimeters + 5) / 10
-  climb = if @is_short and meters == 0 { "unknown" } else { "{meters} m" }
-  var row = label + @kilometers().pad_start(12) + climb.pad_start(10) + time
+  if @is_short and meters == 0 { "unknown" } else { "{meters} m" }
+}
+
+// The second line of a "Not counted" note.
+fn Figures.climb_line(self) -> Text {
+  match @climb() {
+    "0 m" => ""
+    "unknown" => "  Its climb is unknown.\n"
+    climb if @is_doubtful() => "  It climbs at least {climb}.\n"
+    climb => "  It climbs {climb}.\n"
+  }
+}
+
+fn Figures.row(self, label: Str, time: Str) -> Text {
+  var row = label + @kilometers().pad_start(12) + @climb().pad_start(10) + time
   if @gaps == 1 { row += "  1 GAP" }
   if @gaps > 1 { row += "  {@gaps} GAPS" }
   if @is_short {
@@ -301,10 +314,12 @@ fn Walk.card(self, route: [(Int, Int)], point_count: Int) -> Text {
   (before, after) = (@figures(0, first), @figures(last, point_count - 1))
   if before.millimeters >= 5000 {
     notes += "Not counted: {before.kilometers()} of track before the first stop.\n"
+    notes += before.climb_line()
   }
 
   if after.millimeters >= 5000 {
     notes += "Not counted: {after.kilometers()} of track after the last stop.\n"
+    notes += after.climb_line()
   }
 
   if @smooth is some(meters) and meters > 0 {
@@ -444,6 +459,31 @@ test "a timed card matches the model" (
       + walk.waypoints,
     timing: Timing { ..timing, rests },
   })
+}
+
+// Few of them have much track outside their stops. Here there are just two stops, side by side in
+// the middle column, with any track in the outer columns before and after them.
+test "the track before the first stop and after the last matches the model" (
+  before: List<List<Fix>>,
+  after: List<List<Fix>>,
+  at_stops: (Decimeters?, Decimeters?),
+  smooth: SmoothingMeters?,
+) with scenarios {
+  (gate, tarn) = (Mark { row: 4, column: 0 }, Mark { row: 5, column: 0 })
+  var runs = in_column(before, -1), later = in_column(after, 1)
+  var middle = runs.pop() else []
+  middle.push(Fix { mark: gate, elevation: at_stops.0, no_data: none })
+  middle.push(Fix { mark: tarn, elevation: at_stops.1, no_data: none })
+  middle.append(later.pop() else [])
+  runs.push(middle)
+
+  segments = (runs + later).map(fixes => Segment { fixes, starts_track: false })
+  waypoints = [gate, tarn].map(mark => Sign { mark, label: :unique_name, no_data: none })
+  expect_as_modeled(Walk { region: :alps, segments, waypoints, tolerance: 0, smooth, timing: none })
+}
+
+fn in_column(runs: [List<Fix>], column: Column) -> List<List<Fix>> {
+  runs.map(run => run.map(fix => Fix { ..fix, mark: Mark { row: fix.mark.row, column } }))
 }
 
 type Bump = Int where 0 <= it <= 7
