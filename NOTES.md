@@ -15,6 +15,7 @@
 9. Smoothing never shows more climb than the card without it, nor less than the rise from a stretch's first known elevation to its last.
 10. Every stop is named on the card, in the same order, whether or not it shares a line.
 11. Sharing a line never changes the total, or the figures of a row that's still printed.
+12. A "Not counted" note never leaves out climb that a leg over the same track would show, never counts climb across a gap, and never takes a missing elevation as zero.
 
 ## Other rules
 - A waypoint with no name, or a blank one, isn't a stop. It's reported and left off the card. Zero-width characters count as blank.
@@ -30,7 +31,7 @@
 - If two points of a pass are equally near its waypoint, the stop is at the first.
 - An empty segment adds no gap.
 - The total is the sum of the legs, with or without a row, also past a stop with no elevation. So 100 m, then a stop with none, then 900 m gives a total of `unknown`, marked incomplete.
-- Track before the first stop or after the last is in no leg and not in the total. A footnote gives its length, from 5 m up.
+- Under 5 m of track before the first stop or after the last gets no note, even if it climbs. A note whose track climbs `0 m` has no second line, even if that track has a gap.
 - A point's longitude of exactly 180 is refused, as the GPX schema says. The bounds may have it, so an error there gives the range as "from -180 to 180".
 - A number with an exponent is refused, even `-9.999e3`, and so is an empty `<ele/>`.
 - A route's points are the `rtept` elements directly inside it, in GPX's namespace. Their elevations aren't read, so -9999 gets no warning there.

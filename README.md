@@ -52,6 +52,14 @@ Each leg is judged by its own printed figures, and several in a row make one lin
 
 **A leg with a gap, or a climb of `unknown`, always keeps its row,** so that its mark is seen.
 
+## Track that isn't counted
+Track before the first stop or after the last is in no leg, and not in the total or the times. If there's 5 m of it or more, a note gives its length and its climb:
+
+    Not counted: 0.09 km of track after the last stop.
+      It climbs 60 m.
+
+That climb is measured, smoothed and rounded as a leg's is. If the track has a gap or an incomplete climb, the line is `It climbs at least 60 m.` Where a leg would show `unknown`, it's `Its climb is unknown.`, and where a leg would show `0 m`, there's no second line. These words bring no other footnote.
+
 ## A timed card
 `--start HH:MM` adds each leg's time, and when the group is at each stop:
 

@@ -261,7 +261,17 @@ fn not_counted(track: Measure, place: Str) -> Text {
   claim result.is_empty() or result.bytes.ends_with(place.bytes + ".\n" + climb_line_text(track))
 
   if hundredths_of_km(track.distance) == 0 { return "" }
-  "Not counted: {kilometers(track.distance)} of track {place}.\n"
+  "Not counted: {kilometers(track.distance)} of track {place}.\n{climb_line(track)}"
+}
+
+fn climb_line(track: Measure) -> Text {
+  meters = whole_meters(track.climb)
+  may_be_more = track.gaps > 0 or track.is_climb_incomplete
+  if meters > 0 {
+    return "  It climbs {if may_be_more { "at least " } else { "" }}{meters} m.\n"
+  }
+
+  if track.is_climb_incomplete { "  Its climb is unknown.\n" } else { "" }
 }
 
 fn kilometers(distance: Millimeters) -> Text { "{decimal.text(hundredths_of_km(distance), 2)} km" }

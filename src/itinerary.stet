@@ -142,13 +142,21 @@ pub fn plan(
   proof a_row_makes_two_lines(matching.stops, legs, document, tolerance, smoothing)
   if not legs.any(leg => has_row(leg)) { fail NoCard.too_few_stops }
 
+  visits = label(matching.stops, waypoints)
+
+  // A waypoint that got no warning above is on the card.
+  prove every index, waypoint in waypoints {
+    matching.left_off.has(index)
+      or any visit in visits { visit.stop.waypoint == index and waypoint.name == visit.name }
+  }
+
   Itinerary {
     title: document.title,
-    visits: label(matching.stops, waypoints),
+    visits,
     legs,
     smoothing,
-    track_before: trail.measure(points[..=first.point]),
-    track_after: trail.measure(points[last.point..]),
+    track_before: trail.measure(points[..=first.point], smoothing),
+    track_after: trail.measure(points[last.point..], smoothing),
   }
 }
 
