@@ -3,7 +3,7 @@
 import server/scenarios { CommandResult, run_command }
 import ./geo { Position }
 import ./main
-import ./places { Place, textbook_distance }
+import ./places { Place, textbook_bearing, textbook_distance }
 
 // A walk stays on a small grid, so that it often comes back to a waypoint or ties with itself.
 // The rows are 44.478 m apart, and the columns are from 30 m to 90 m apart. On the summit
@@ -139,7 +139,8 @@ fn is_stop(away: [Int], at: Int, tolerance: Int) -> Bool {
 }
 
 // How far the waypoint lies along the step into the point, plus how far along the next one that
-// moves. Both are steps of the point's own segment.
+// moves. Both are steps of the point's own segment. Where the walk turns back, just the first
+// counts.
 fn Walk.progress(self, point: Int, waypoint: Int) -> Int {
   var at = point
   for segment in @segments {
@@ -151,7 +152,9 @@ fn Walk.progress(self, point: Int, waypoint: Int) -> Int {
     (marks, place) = (segment.fixes.map(fix => fix.mark), @waypoints[waypoint].mark)
     here = marks[at]
     next = marks[at..].first_where(mark => @region.millimeters(here, mark) > 0) else here
-    return @region.along(place, marks[max(at - 1, 0)], here) + @region.along(place, here, next)
+    previous = marks[max(at - 1, 0)]
+    if @region.turns_back(previous, here, next) { return @region.beyond(place, previous, here) }
+    return @region.along(place, previous, here) + @region.along(place, here, next)
   }
 
   panic("the point is in a segment")
@@ -162,6 +165,25 @@ fn Region.along(self, place: Mark, from: Mark, to: Mark) -> Int {
   length = @millimeters(from, to)
   if length == 0 { return 0 }
   (@millimeters(from, place).pow(2) - @millimeters(to, place).pow(2)).floor_div(2 * length)
+}
+
+// The cosine of the angle at `here` between the ways to `a` and to `b`.
+fn Region.cosine(self, here: Mark, a: Mark, b: Mark) -> F64 {
+  (textbook_bearing(@place(here), @place(a)) - textbook_bearing(@place(here), @place(b))).cos()
+}
+
+fn Region.turns_back(self, from: Mark, here: Mark, to: Mark) -> Bool {
+  @millimeters(from, here) > 0
+    and @millimeters(here, to) > 0
+    and @cosine(here, from, to).acos().to_degrees() <= 10.0
+}
+
+// By Napier's rule for a right triangle on a sphere, from the end of the step.
+fn Region.beyond(self, place: Mark, from: Mark, here: Mark) -> Int {
+  radius = 6_371_008_800.0
+  arc = textbook_distance(@place(here), @place(place)) / radius
+  (-radius * (arc.tan() * @cosine(here, from, place)).atan()).round().to_int()
+    else panic("it's finite")
 }
 
 type Figures { millimeters: Int = 0, decimeters: Int = 0, gaps: Int = -1, is_short: Bool = false }
@@ -484,6 +506,27 @@ test "the track before the first stop and after the last matches the model" (
 
 fn in_column(runs: [List<Fix>], column: Column) -> List<List<Fix>> {
   runs.map(run => run.map(fix => Fix { ..fix, mark: Mark { row: fix.mark.row, column } }))
+}
+
+// Few of them turn back at a point with several stops. This walk goes to a place and returns.
+test "an out-and-back walk matches the model" (
+  region: Region,
+  columns: (Column, Column),
+  turn: Mark,
+  marks: List<Mark>,
+) with scenarios {
+  (start, end) = (Mark { row: 0, column: columns.0 }, Mark { row: 0, column: columns.1 })
+  fixes = [start, turn, end].map(mark => Fix { mark, elevation: 0, no_data: none })
+  segments: List<Segment> = [Segment { fixes, starts_track: false }]
+  waypoints = (marks + [start, turn]).map(mark => Sign { mark, label: :unique_name, no_data: none })
+  expect_as_modeled(Walk {
+    region,
+    segments,
+    waypoints,
+    tolerance: 150,
+    smooth: none,
+    timing: none,
+  })
 }
 
 type Bump = Int where 0 <= it <= 7

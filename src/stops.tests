@@ -1,4 +1,5 @@
 import scan
+import ./places { Place }
 
 const tolerance = 50_000
 
@@ -127,4 +128,113 @@ test "waypoints on the path are in the order that the walker meets them" (
     along.map(meters => Waypoint { name: "W", position: walk.place(meters), place_in_file })
   route = match_waypoints(walk.points(), waypoints, tolerance).stops
   expect route.map(stop => along[stop.waypoint]) == along.sorted()
+}
+
+// A walk that turns back, anywhere on the Earth, with steps from a centimeter to 10 km long.
+type Skew = Int where -999 <= it <= 999   // hundredths of a degree from straight back
+type PowerOfTen = Int where 1 <= it <= 7  // of millimeters
+
+type Hairpin {
+  turn: Place,
+  heading: Heading,
+  step_in: PowerOfTen,
+  step_out: PowerOfTen,
+  repeats: Repeats,
+}
+
+// The place that's so many millimeters ahead of the turn, and to the right, as the walker arrives.
+fn Hairpin.place(self, ahead: F64, right: F64) -> Position {
+  (on, aside) = (ahead / 6_371_008_800.0, right / 6_371_008_800.0)
+  (up, forward) = (aside.cos() * on.cos(), aside.cos() * on.sin())
+  (northward, eastward) = rotated(forward, aside.sin(), F64(@heading))
+  (outward, poleward) = rotated(up, northward, F64(@turn.north) / 1e6)
+  (x, y) = rotated(outward, eastward, F64(@turn.east) / 1e6)
+  Position(poleward.atan2(x.hypot(y)).to_degrees(), y.atan2(x).to_degrees())
+}
+
+fn rotated(x: F64, y: F64, degrees: F64) -> (F64, F64) {
+  angle = degrees.to_radians()
+  (x * angle.cos() - y * angle.sin(), x * angle.sin() + y * angle.cos())
+}
+
+fn Hairpin.points(self, skew: Int) -> List<Point> {
+  (ahead, right) = rotated(-F64(10.pow(@step_out)), 0.0, F64(skew) / 100.0)
+  [@place(-F64(10.pow(@step_in)), 0.0), @place(0.0, 0.0), @place(ahead, right)].flat_map(
+    position => List.filled(@repeats, Point { position, elevation: none, segment: 0 })
+  )
+}
+
+// In millimeters from the turn, and so always within the tolerance of it.
+type Spot { ahead: SpotOffset, right: SpotOffset = 0 }
+type SpotOffset = Int where -35_000 <= it <= 35_000
+
+// Returns the indexes of the spots that make a stop at that point, in the card's order.
+fn Hairpin.order_at(self, points: [Point], point: Size, spots: [Spot]) -> List<Size> {
+  place_in_file = scan.Position { line: 1, column: 1 }
+  waypoints = spots.map(spot => Waypoint {
+    name: "W",
+    position: @place(F64(spot.ahead), F64(spot.right)),
+    place_in_file,
+  })
+
+  route = match_waypoints(points, waypoints, tolerance).stops
+  route.filter(stop => stop.point == point).map(stop => stop.waypoint)
+}
+
+test "where a walk turns back, stops are in the order of the way in, or else of the file" (
+  walk: Hairpin,
+  skew: Skew,
+  spots: List<Spot>,
+) {
+  order = walk.order_at(walk.points(skew), walk.repeats, spots)
+  expect order == order.sorted_by(index => (spots[index].ahead, index))
+
+  // The others may be nearer to the far end of a short step.
+  for index, spot in spots {
+    if spot.ahead > spot.right.abs() { expect order.has(index) }
+  }
+}
+
+test "stops that are side by side where a walk turns back keep the file's order" (
+  drawn: Hairpin,
+  skew: Skew,
+  ahead: SpotOffset,
+  rights: List<SpotOffset>,
+) {
+  // The steps are 100 m or more, so that every stop is at the turn.
+  walk = Hairpin { ..drawn, step_in: max(drawn.step_in, 5), step_out: max(drawn.step_out, 5) }
+  spots = rights.map(right => Spot { ahead, right })
+  order = walk.order_at(walk.points(skew), walk.repeats, spots)
+  expect order.size == spots.size and order.is_sorted()
+}
+
+test "a walk only turns back within 10 degrees of straight back" (turn: Place, heading: Heading) {
+  walk = Hairpin { turn, heading, step_in: 6, step_out: 6, repeats: 1 }
+  for side in [-1, 1] {
+    // The first is on the step in. The second is on the step out, and further from the turn.
+    spots = [Spot { ahead: -10_000 }, Spot { ahead: -30_000, right: -5290 * side }]
+    expect walk.order_at(walk.points(1000 * side), 1, spots) == [1, 0]
+    expect walk.order_at(walk.points(1001 * side), 1, spots) == [0, 1]
+  }
+}
+
+const alpine_turn = Hairpin {
+  turn: Place { north: 46_006_000, east: 7_000_000 },
+  heading: 0,
+  step_in: 6,
+  step_out: 6,
+  repeats: 1,
+}
+
+test "a jump across a gap isn't the step into a turn" {
+  var points = alpine_turn.points(0)
+  for edit point in points[1..] { point.segment = 1 }
+  expect alpine_turn.order_at(points, 1, [Spot { ahead: -20_000 }, Spot { ahead: 0 }]) == [1, 0]
+}
+
+test "a repeat that's less than half a millimeter away doesn't hide the step into a turn" {
+  var points = Hairpin { ..alpine_turn, repeats: 2 }.points(0)
+  points[2].position = alpine_turn.place(0.3, 0.0)
+  points[3].position = alpine_turn.place(0.7, 0.0)
+  expect alpine_turn.order_at(points, 3, [Spot { ahead: 10_000 }, Spot { ahead: 20_000 }]) == [0, 1]
 }
