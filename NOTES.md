@@ -16,12 +16,13 @@
 10. Every stop is named on the card, in the same order, whether or not it shares a line.
 11. Sharing a line never changes the total, or the figures of a row that's still printed.
 12. A "Not counted" note never leaves out climb that a leg over the same track would show, never counts climb across a gap, and never takes a missing elevation as zero.
+13. Where a walk turns back, the stops at that point are in the order that the walker comes to them on the way in, wherever the walk is and whichever way it heads.
 
 ## Other rules
 - A waypoint with no name, or a blank one, isn't a stop. It's reported and left off the card. Zero-width characters count as blank.
 - If a warning can't be written, no card is printed.
 - A file with no track points gets one message that says so, and no warning for each waypoint. It still gets the warnings that are given once for a file, such as those about routes and "no data".
-- Waypoints that match the same track point are in the order that the walker comes to them, going by the steps into and out of that point within its segment. If that doesn't tell them apart, they keep the file's order. They share a line, even if that point has no elevation.
+- Waypoints that match the same track point are in the order that the walker comes to them, going by the steps into and out of that point within its segment, and skipping repeats of the point. Where the walk turns back, they go by the step in alone, to the nearest millimeter. If that doesn't tell them apart, they keep the file's order. They share a line, even if that point has no elevation.
 - A leg with no gap that prints as `0.00 km` and `0 m` has no row, and its two stops share a line, which counts as one stop. A climb of `unknown` isn't `0 m`, so that leg keeps its row.
 - It's the smoothed climb that decides whether a leg has a row, so `--smooth` can change the stops' numbers, or leave no card.
 - A name that comes twice on one line is printed twice, as in `Hut / Hut (again)`.

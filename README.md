@@ -52,6 +52,8 @@ Each leg is judged by its own printed figures, and several in a row make one lin
 
 **A leg with a gap, or a climb of `unknown`, always keeps its row,** so that its mark is seen.
 
+Stops at one track point are in the order that the walker comes to them, or else in the file's order. A walk *turns back* at a point if its step out heads within 10 degrees of straight back along its step in. There the stops go by the step in alone, **so a stop that was meant for the way back is listed as it's passed on the way in.**
+
 ## Track that isn't counted
 Track before the first stop or after the last is in no leg, and not in the total or the times. If there's 5 m of it or more, a note gives its length and its climb:
 

@@ -54,3 +54,36 @@ pub fn along_step(place: Position, from: Position, to: Position) -> Int {
   (behind - ahead).mul_div(behind + ahead, 2 * length, :floor)
     else panic("the two distances differ by no more than the step's length")
 }
+
+// Returns how many millimeters past the end of a step the place lies, in the step's direction.
+// Unlike `along_step`, it's right to the millimeter even if the place is far from a short step.
+pub fn beyond_step(place: Position, from: Position, to: Position) -> Int {
+  back = direction(to, from) else return 0
+  angle = -dot(place.vector(), back).atan2(dot(place.vector(), to.vector()))
+  (earth_radius_mm * angle).round().to_int() else panic("a distance on the Earth is finite")
+}
+
+// This is 10 degrees, with enough to spare that rounding can't leave out a turn of exactly that.
+const turn_back_degrees = 10.000_001
+
+// Whether the step out of `here` heads within 10 degrees of straight back along the step in.
+pub fn turns_back(from: Position, here: Position, to: Position) -> Bool {
+  (some(back), some(onward)) = (direction(here, from), direction(here, to)) else return false
+  dot(back, onward) >= turn_back_degrees.to_radians().cos()
+}
+
+type Vector = (F64, F64, F64)
+
+fn Position.vector(self) -> Vector { (@x, @y, @z) }
+
+fn dot(a: Vector, b: Vector) -> F64 { a.0 * b.0 + a.1 * b.1 + a.2 * b.2 }
+
+// Returns the level unit vector at `from` that points to `to`, or none if no one way leads there.
+fn direction(from: Position, to: Position) -> Vector? {
+  chord = (to.x - from.x, to.y - from.y, to.z - from.z)
+  upward = dot(chord, from.vector())
+  level = (chord.0 - upward * from.x, chord.1 - upward * from.y, chord.2 - upward * from.z)
+  length = dot(level, level).sqrt()
+  if length == 0.0 { return none }
+  (level.0 / length, level.1 / length, level.2 / length)
+}

@@ -553,17 +553,37 @@ test "stops that are a few meters apart match the model" (
   expect_as_modeled(Walk { region: :summit, segments, waypoints, tolerance: 0, smooth, timing })
 }
 
+fn grid() -> List<Mark> {
+  List.filled_by(30, i => Mark { row: i / 3, column: i % 3 - 1 })
+}
+
+fn Region.position(self, mark: Mark) -> Position {
+  place = @place(mark)
+  Position(F64(place.north) / 1e6, F64(place.east) / 1e6)
+}
+
 // If the two formulas rounded any distance differently, the tests above would fail only now and
 // then.
 test "on the grid, the model's distances are the program's to the millimeter" {
   region = each(Region.all)
-  marks = List.filled_by(30, i => Mark { row: i / 3, column: i % 3 - 1 })
-  positions = marks
-    .map(mark => region.place(mark))
-    .map(place => Position(F64(place.north) / 1e6, F64(place.east) / 1e6))
-  for i, a in marks {
-    for j, b in marks {
-      expect geo.distance(positions[i], positions[j]) == region.millimeters(a, b)
+  for a in grid() {
+    for b in grid() {
+      expect geo.distance(region.position(a), region.position(b)) == region.millimeters(a, b)
+    }
+  }
+}
+
+test "on the grid, the model's turns are the program's to the millimeter" {
+  region = each(Region.all)
+  for here in grid() {
+    for from in grid().filter(mark => region.millimeters(mark, here) > 0) {
+      for other in grid() {
+        (a, b, c) = (region.position(from), region.position(here), region.position(other))
+        expect geo.beyond_step(c, a, b) == region.beyond(other, from, here)
+        if region.millimeters(here, other) > 0 {
+          expect geo.turns_back(a, b, c) == region.turns_back(from, here, other)
+        }
+      }
     }
   }
 }

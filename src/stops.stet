@@ -127,15 +127,25 @@ pub spec fn is_near(points: [Point], place: Position, tolerance: Int) -> Bool {
 
 // Of two stops at one point, the walker comes first to the one with less progress. The steps into
 // and out of the point count equally, whatever their lengths, so this holds around a corner too.
+// Where the walk turns back they'd cancel, so there the step in counts alone.
 fn progress(stop: Stop, points: [Point], waypoints: [Waypoint]) -> Int {
   (here, place) = (points[stop.point], waypoints[stop.waypoint].position)
+
+  // A walker who stands still may record the same position many times.
+  came = points[..stop.point].last_where(point => geo.distance(here.position, point.position) > 0)
+  moved = points[stop.point..].first_where(point => geo.distance(here.position, point.position) > 0)
+  if (came, moved) is (some(from), some(to))
+      and from.segment == here.segment
+      and to.segment == here.segment
+      and geo.turns_back(from.position, here.position, to.position) {
+    return geo.beyond_step(place, from.position, here.position)
+  }
+
   var sum = 0
   if points.get(stop.point - 1) is some(previous) and previous.segment == here.segment {
     sum += geo.along_step(place, previous.position, here.position)
   }
 
-  // A walker who stands still may record the same position many times.
-  moved = points[stop.point..].first_where(point => geo.distance(here.position, point.position) > 0)
   if moved is some(next) and next.segment == here.segment {
     sum += geo.along_step(place, here.position, next.position)
   }
