@@ -26,6 +26,17 @@ rests=$(awk 'BEGIN { for (i = 2; i <= 40; i++) printf " --rest %d=1440", i }')
 grep -q '^     arrive 15:59 (day 411)$' card
 grep -q '^Total  4448.00 km       0 m   8896h00$' card
 
+# With just the stops at 10 and 11 degrees, nearly all of that climb is in the notes.
+awk -v header="$header" '{
+  printf "%s", header
+  for (i = 10; i <= 11; i++) printf "<wpt lat=\"%d\" lon=\"8\"><name>W%d</name></wpt>", i, i
+  print substr($0, index($0, "<trk>"))
+}' long.gpx | "$PROGRAM" - > card
+[ "$(tail -n 4 card)" = "Not counted: 1112.00 km of track before the first stop.
+  It climbs 125000 m.
+Not counted: 3224.80 km of track after the last stop.
+  It climbs 362500 m." ]
+
 # 200,000 legs, each between opposite sides of the Earth, and every other one up the whole range of
 # elevations. Each is 20,015,114,442 mm long. At these speeds, a leg down takes 2,401,814 minutes,
 # and a leg up 67,200 more.
