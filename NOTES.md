@@ -1,7 +1,7 @@
 # Notes
 
 ## Open questions
-- Should a leg that prints as `0.00 km` and `0 m`, but has a gap, lose its row? The ticket on shared lines makes no exception for it, but rule 1 says that a leg with a gap says so, and its two stops may be far apart. So it keeps its row, and its stops keep their own lines and numbers, even if it's the card's only leg.
+None.
 
 ## Rules that must always hold
 1. No distance or climb is ever counted across a gap between segments, and a leg with a gap says so.

@@ -50,7 +50,7 @@ A leg that would print as `0.00 km` and `0 m` has no row, and its two stops shar
 
 Each leg is judged by its own printed figures, and several in a row make one line. That line counts as one stop: it has one number, which `--rest` goes by, and one line of clock times. The few meters that are left out still count in the total, and in no other row.
 
-**A leg with a gap, or a climb of `unknown`, always keeps its row,** so that its mark is seen.
+**A leg with a gap, or a climb of `unknown`, always keeps its row,** so that its mark is seen, even if it's the only leg.
 
 Stops at one track point are in the order that the walker comes to them, or else in the file's order. A walk *turns back* at a point if its step out heads within 10 degrees of straight back along its step in. There the stops go by the step in alone, **so a stop that was meant for the way back is listed as it's passed on the way in.**
 
@@ -111,6 +111,12 @@ A rest at the first stop, the last or one that isn't on the card is reported aft
 - **A stop** is the nearest track point, each time that the track comes within the tolerance (50 m by default) of a named waypoint. The track has to go more than twice that far away before it can make another stop there. Waypoints are matched to points, and not to the lines between them, so a sparse track may need a larger tolerance.
 
 Every waypoint is compared with every point. A million points take about 1.5 s and 270 MB to read, and another second for each 40 waypoints, or for each 20 that are too far from the track.
+
+## Where a card can mislead
+- **A short side trip** that stays within twice the tolerance of a stop doesn't list that stop twice, so the card may show only the later visit: use a smaller `--tolerance` to get both.
+- **A sparse track** can miss a visit, or put stops that are well apart on one line, so record it with more points, or add one wherever it passes a stop.
+- **Drift during a halt** counts as distance and time, even with smoothing, so delete the halt's points from the file, and give it a `--rest` instead.
+- **A receiver's zeros for "no fix",** in an elevation or a position, count as real, so delete each such `<ele>` from the file, or the whole point if it's the position.
 
 ## What's read, and what's left out
 The whole file has to be well-formed XML 1.0 with namespaces, in UTF-8, ISO-8859-1 or US-ASCII. **A DOCTYPE, any other encoding (including UTF-16) and GPX 1.0 are refused.**
