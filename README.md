@@ -134,7 +134,8 @@ The whole file has to be well-formed XML 1.0 with namespaces, in UTF-8, ISO-8859
 - **Smoothing.** A leg's climb follows the rule under "How it measures". It's never more than the climb without smoothing, and no stretch counts for less than the rise from its first known elevation to its last.
 - **Stops.** A pass of a named waypoint lasts until a track point is more than twice the tolerance away. Each pass that has a track point within the tolerance makes one stop, at its nearest point (the first, in a tie), and there are no other stops. Stops are in the order of their track points, and each has its own waypoint's name.
 - **Waypoints.** If there's a card, every waypoint is on it or gets a warning. If there's a track, the waypoints that are left off with a warning are exactly those with no name, or no track point within the tolerance.
-- **Legs and the total.** Each leg measures the track from its stop to the next. The total is the sum of the legs, with or without a row, and keeps their marks. Its distance and gaps are those of the track from the first stop to the last. The lengths that aren't counted are those of the track before the first stop and after the last.
+- **Legs and the total.** Each leg measures the track from its stop to the next. The total is the sum of the legs, with or without a row, and keeps their marks. Its distance and gaps are those of the track from the first stop to the last.
+- **Track that isn't counted.** The track before the first stop and after the last is measured just as a leg is, so what's said above of gaps, climb and smoothing holds for it too. Each end that's 5 m long or more has its note on the card. The note ends with that climb, to the nearest meter, with `at least` just if there's a gap or an incomplete climb. Under half a meter, it says that an incomplete climb is unknown, and nothing of any other.
 - **Shared lines.** A leg loses its row exactly when it's under 5 m long, climbs under half a meter, and has no gap or incomplete climb. Every other leg is a row with its own figures, from the last stop of one line to the first of the next. Together, the lines hold each stop once, in the same order.
 - **Times.** These go by the lines, and the legs that have a row. A leg's time is the fewest whole minutes that are enough for its distance, to the nearest 10 m, and its climb, to the nearest meter. The total is the sum of those. Each clock time is the start plus the leg times and rests before it. A gap or an incomplete climb marks its leg's time, the total and every later clock time. No other time is marked.
 - **The card.** Each row is between the lines with its two stops' names, and the total has a row too. A line has all its stops' names, in order, joined by ` / `. A row ends with its climb, to the nearest meter or `unknown`, its time if the card is timed, and exactly its own marks. Each mark's footnote is there, and that includes `>`. On a timed card, the line after each stop's name gives that stop's times and rest, with the day past midnight and `or later` if they're marked.
@@ -153,8 +154,8 @@ The whole file has to be well-formed XML 1.0 with namespaces, in UTF-8, ISO-8859
 - Reading the options: their forms and ranges, which of them need `--start`, two rests at one stop, and that an error names the option.
 - That the file that's read is the one that you named, and the exit code if it can't be read or the command line is wrong.
 - The distance formula, which is compared with another one.
-- Which of two waypoints at the same track point the walker comes to first.
-- The rest of the text: the title, the columns, the rows' order, the stops' numbers, "(again)", the kilometers, the "Not counted" notes, the footnotes that give the smoothing and the speeds, the footnotes' order, and the wording and order of warnings and errors.
+- Which of two waypoints at the same track point the walker comes to first, and whether a walk turns back there. The tests include generated turns anywhere on the Earth and at any heading, with steps from 1 cm to 10 km.
+- The rest of the text: the title, the columns, the rows' order, the stops' numbers, "(again)", the kilometers, the first line of a "Not counted" note, that such a note brings no other footnote, the footnotes that give the smoothing and the speeds, the footnotes' order, and the wording and order of warnings and errors.
 - All of it together. On generated walks, the whole output and the exit code are compared with a plain model's. The walks lie at the equator, in the Alps, across the 180th meridian, at the pole and among stops a few meters apart, with tolerances from 0 to 250 m, and "no data" elevations in many spellings. They're run with and without smoothing, times and rests. Scripts also run a million-point track, a timed card of 200,000 legs, a line of a million stops, and files with very long names, which have to be read in a few seconds.
 
 **Checked at run time:** the ranges of coordinates and elevations, as they're read. So are the indexes and sums that aren't proved safe, and the program stops if one of those fails.
