@@ -216,6 +216,7 @@ fn footnotes(planned: Itinerary, total: Measure, times: Timetable?) -> Text {
   var notes = ""
   if total.gaps > 0 { notes.add(gap_note) }
   if total.is_climb_incomplete { notes.add(incomplete_note) }
+  prove if total.is_climb_incomplete { notes.contains(incomplete_note) }
   notes
     + not_counted(planned.track_before, "before the first stop")
     + not_counted(planned.track_after, "after the last stop")
