@@ -4,34 +4,29 @@
 None.
 
 ## Rules that must always hold
-1. No distance or climb is ever counted across a gap between segments, and a leg with a gap says so.
-2. A missing elevation is never treated as zero: the card never shows climb that the walk didn't have, and a climb that may be short for want of an elevation is marked incomplete. One that's short only by smoothing isn't.
-3. Stops are in walking order, and each leg covers exactly the track from one stop to the next.
-4. A waypoint that's too far from the track is reported and left off the card. No waypoint vanishes silently.
-5. A malformed file, or one with an impossible coordinate in a waypoint, a track, a route or the bounds, never gives a card or a crash and is never called valid. It gets an error with the line and column.
-6. An elevation of -9999 or -32768 never adds climb, and the climb that it affects is marked incomplete.
+1. No distance or climb is ever counted across a gap between segments, in a leg or in a note, and a leg with a gap says so.
+2. A missing elevation, which includes one of -9999 or -32768, is never treated as zero or as any other height. The card never shows climb that the walk didn't have, and a climb that may be short for want of an elevation is marked incomplete. One that's short only by smoothing isn't.
+3. Every stop is named on the card in walking order, whether or not it shares a line. Where a walk turns back, that's the order of the way in, wherever the walk is and whichever way it heads.
+4. Each leg covers exactly the track from one stop to the next. Sharing a line never changes the total, or the figures of a row that's printed.
+5. A waypoint that's too far from the track is reported and left off the card. No waypoint vanishes silently.
+6. A malformed file, or one with an impossible coordinate in a waypoint, a track, a route or the bounds, never gives a card or a crash and is never called valid. It gets an error with the line and column.
 7. Each clock time is the start plus the printed leg times and rests before it.
 8. A time that depends on a gap or an incomplete climb is always marked, however many stops later it comes.
 9. Smoothing never shows more climb than the card without it, nor less than the rise from a stretch's first known elevation to its last.
-10. Every stop is named on the card, in the same order, whether or not it shares a line.
-11. Sharing a line never changes the total, or the figures of a row that's still printed.
-12. A "Not counted" note never leaves out climb that a leg over the same track would show, never counts climb across a gap, and never takes a missing elevation as zero.
-13. Where a walk turns back, the stops at that point are in the order that the walker comes to them on the way in, wherever the walk is and whichever way it heads.
+10. A "Not counted" note never leaves out climb that a leg over the same track would show.
 
 ## Other rules
-- A waypoint with no name, or a blank one, isn't a stop. It's reported and left off the card. Zero-width characters count as blank.
-- If a warning can't be written, no card is printed.
+- A blank name counts as no name, and zero-width characters count as blank.
 - A file with no track points gets one message that says so, and no warning for each waypoint. It still gets the warnings that are given once for a file, such as those about routes and "no data".
-- Waypoints that match the same track point are in the order that the walker comes to them, going by the steps into and out of that point within its segment, and skipping repeats of the point. Where the walk turns back, they go by the step in alone, to the nearest millimeter. If that doesn't tell them apart, they keep the file's order. They share a line, even if that point has no elevation.
-- A leg with no gap that prints as `0.00 km` and `0 m` has no row, and its two stops share a line, which counts as one stop. A climb of `unknown` isn't `0 m`, so that leg keeps its row.
+- The steps that order the stops at one track point are those within its segment, and repeats of the point are skipped. Where the walk turns back, the stops are compared to the nearest millimeter.
+- Stops at one track point share a line, even if that point has no elevation.
 - It's the smoothed climb that decides whether a leg has a row, so `--smooth` can change the stops' numbers, or leave no card.
 - A name that comes twice on one line is printed twice, as in `Hut / Hut (again)`.
 - Each pass of a waypoint is a stop, so separate "Start" and "Finish" waypoints in one car park both appear at both ends of a loop.
-- A detour that stays within twice the tolerance is no new pass, so a large tolerance can cost a short loop its last leg, which is then "Not counted".
+- A large tolerance can cost a short loop its last leg, which is then "Not counted".
 - A pause in the recording doesn't end a pass, so a hut where one segment ends and the next begins is one stop.
-- If two points of a pass are equally near its waypoint, the stop is at the first.
 - An empty segment adds no gap.
-- The total is the sum of the legs, with or without a row, also past a stop with no elevation. So 100 m, then a stop with none, then 900 m gives a total of `unknown`, marked incomplete.
+- A rise past a stop with no elevation is in neither leg, and so not in the total. So 100 m, then a stop with none, then 900 m gives a total of `unknown`, marked incomplete.
 - Under 5 m of track before the first stop or after the last gets no note, even if it climbs. A note whose track climbs `0 m` has no second line, even if that track has a gap.
 - A point's longitude of exactly 180 is refused, as the GPX schema says. The bounds may have it, so an error there gives the range as "from -180 to 180".
 - A number with an exponent is refused, even `-9.999e3`, and so is an empty `<ele/>`.
