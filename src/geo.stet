@@ -45,8 +45,9 @@ pub fn distance(a: Position, b: Position) -> Millimeters {
 }
 
 // Returns how many millimeters past the middle of a step the place lies, in the step's direction.
-// It's negative before the middle, and 0 if the step has no length.
-pub fn along_step(place: Position, from: Position, to: Position) -> Int {
+// It's negative before the middle, and 0 if the step has no length. It works from distances that
+// are rounded to a millimeter, so it's rough if the place is far from a short step.
+pub fn past_middle_of_step(place: Position, from: Position, to: Position) -> Int {
   length = distance(from, to)
   if length == 0 { return 0 }
 
@@ -56,8 +57,9 @@ pub fn along_step(place: Position, from: Position, to: Position) -> Int {
 }
 
 // Returns how many millimeters past the end of a step the place lies, in the step's direction.
-// Unlike `along_step`, it's right to the millimeter even if the place is far from a short step.
-pub fn beyond_step(place: Position, from: Position, to: Position) -> Int {
+// It works from directions, so it's right to the millimeter, and places that are side by side tie.
+// That's why it can't share a formula with `past_middle_of_step`: stops would change their order.
+pub fn past_end_of_step(place: Position, from: Position, to: Position) -> Int {
   back = direction(to, from) else return 0
   angle = -dot(place.vector(), back).atan2(dot(place.vector(), to.vector()))
   (earth_radius_mm * angle).round().to_int() else panic("a distance on the Earth is finite")

@@ -579,7 +579,7 @@ test "on the grid, the model's turns are the program's to the millimeter" {
     for from in grid().filter(mark => region.millimeters(mark, here) > 0) {
       for other in grid() {
         (a, b, c) = (region.position(from), region.position(here), region.position(other))
-        expect geo.beyond_step(c, a, b) == region.beyond(other, from, here)
+        expect geo.past_end_of_step(c, a, b) == region.beyond(other, from, here)
         if region.millimeters(here, other) > 0 {
           expect geo.turns_back(a, b, c) == region.turns_back(from, here, other)
         }

@@ -125,33 +125,41 @@ pub spec fn is_near(points: [Point], place: Position, tolerance: Int) -> Bool {
   any point in points { geo.distance(point.position, place) <= tolerance }
 }
 
-// Of two stops at one point, the walker comes first to the one with less progress. The steps into
-// and out of the point count equally, whatever their lengths, so this holds around a corner too.
-// Where the walk turns back they'd cancel, so there the step in counts alone.
+// Of two stops at one point, the walker comes first to the one with less progress. Each rule here
+// measures from its own origin, so the progress of stops at different points can't be compared.
 fn progress(stop: Stop, points: [Point], waypoints: [Waypoint]) -> Int {
-  (here, place) = (points[stop.point], waypoints[stop.waypoint].position)
+  (start, end) = (start_of_step_in(points, stop.point), end_of_step_out(points, stop.point))
+  (from, here, to) = (points[start].position, points[stop.point].position, points[end].position)
+  place = waypoints[stop.waypoint].position
 
-  // A walker who stands still may record the same position many times.
-  came = points[..stop.point].last_where(point => geo.distance(here.position, point.position) > 0)
-  moved = points[stop.point..].first_where(point => geo.distance(here.position, point.position) > 0)
-  if (came, moved) is (some(from), some(to))
-      and from.segment == here.segment
-      and to.segment == here.segment
-      and geo.turns_back(from.position, here.position, to.position) {
-    return geo.beyond_step(place, from.position, here.position)
+  if geo.turns_back(from, here, to) {
+    // The two steps would cancel, so the step in counts alone.
+    geo.past_end_of_step(place, from, here)
+  } else {
+    // The steps count equally, whatever their lengths, so this holds around a corner too. But if
+    // the stop is at a repeat of the point before it, the step in is left out. That's rare, since
+    // the repeat has to be a hair nearer to the waypoint, but counting it would reorder such stops.
+    along_in = if start == stop.point - 1 { geo.past_middle_of_step(place, from, here) } else { 0 }
+    along_in + geo.past_middle_of_step(place, here, to)
   }
-
-  var sum = 0
-  if points.get(stop.point - 1) is some(previous) and previous.segment == here.segment {
-    sum += geo.along_step(place, previous.position, here.position)
-  }
-
-  if moved is some(next) and next.segment == here.segment {
-    sum += geo.along_step(place, here.position, next.position)
-  }
-
-  sum
 }
+
+// Returns the index of the point that the walker came from, or `at` if its segment has none.
+fn start_of_step_in(points: [Point], at: Size) -> Size {
+  here = points[at]
+  start = points[..at].find_last_where(point => not is_repeat(here, point)) else return at
+  if points[start].segment == here.segment { start } else { at }
+}
+
+// Returns the index of the point that the walker went on to, or `at` if its segment has none.
+fn end_of_step_out(points: [Point], at: Size) -> Size {
+  here = points[at]
+  ahead = points[at..].find_where(point => not is_repeat(here, point)) else return at
+  if points[at + ahead].segment == here.segment { at + ahead } else { at }
+}
+
+// A walker who stands still may record the same position many times.
+fn is_repeat(a: Point, b: Point) -> Bool { geo.distance(a.position, b.position) == 0 }
 
 // Stops that tie are in the order of their waypoints, so no stop can be listed twice.
 spec fn comes_before(a: Stop, b: Stop, points: [Point], waypoints: [Waypoint]) -> Bool {

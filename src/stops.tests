@@ -238,3 +238,14 @@ test "a repeat that's less than half a millimeter away doesn't hide the step int
   points[3].position = alpine_turn.place(0.7, 0.0)
   expect alpine_turn.order_at(points, 3, [Spot { ahead: 10_000 }, Spot { ahead: 20_000 }]) == [0, 1]
 }
+
+test "at a corner, a stop at such a repeat goes by the step out alone" {
+  var points = Hairpin { ..alpine_turn, repeats: 2 }.points(9000)
+  points[2].position = alpine_turn.place(0.3, 0.0)
+  points[3].position = alpine_turn.place(0.7, 0.0)
+
+  // The walk turns left. By both steps, the second of these would come first.
+  spots = [Spot { ahead: 12_000, right: 5000 }, Spot { ahead: 4000, right: 3000 }]
+  expect alpine_turn.order_at(points, 3, spots) == [0, 1]
+  expect alpine_turn.order_at(points, 3, spots.reversed()) == [1, 0]
+}
