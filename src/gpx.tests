@@ -1,4 +1,4 @@
-const header = `<gpx version="1.1" creator="test" xmlns="http://www.topografix.com/GPX/1/1">`
+import ./samples { header, ridge }
 
 // The body begins on line 2.
 fn document(body: Str) -> Document { parse("{header}\n{body}</gpx>") }
@@ -191,8 +191,6 @@ test "a name of zero-width characters is blank, but a word keeps its own" {
   expect read_in.title is none and read_in.waypoints[0].name is none
   expect document("<trk><name>a\u{200c}b</name></trk>").title == "a\u{200c}b"
 }
-
-const ridge: [u8] = embed "../examples/ridge.gpx"
 
 test "a file that's cut short anywhere is refused" {
   for size in 0..ridge.trim_end().size { expect parse(ridge[..size]) fails scan.ParseError { .. } }

@@ -2,8 +2,7 @@
 import scan
 import ./geo { Position }
 import ./gpx
-
-const header = `<gpx version="1.1" creator="test" xmlns="http://www.topografix.com/GPX/1/1">`
+import ./samples { header, ridge }
 
 // What may come between two elements without changing the walk.
 table Filler  | text: Str {
@@ -210,8 +209,6 @@ test "bounds are accepted just if each of their four coordinates is possible" (
     }
   }
 }
-
-const ridge: [u8] = embed "../examples/ridge.gpx"
 
 // Random bytes seldom get past the first check, so these are pieces of XML and GPX.
 const scrap_list = "|<|>|/>|</|'|\"|=|:| |\r|é|🥾|\u{feff}|&|&#|&#x20;|;|-|.|99999999999999999999|"

@@ -1,8 +1,6 @@
 // These tests run the real main on a simulated machine.
 import server/scenarios { CommandResult, run_command, start_command }
-
-const ridge: [u8] = embed "../examples/ridge.gpx"
-const header = `<gpx version="1.1" creator="test" xmlns="http://www.topografix.com/GPX/1/1">`
+import ./samples { gpx_file, header, ridge, track, waypoints }
 
 fn with_tool(scene: fn()) {
   scenarios.run(main, autostart: false, files: [("ridge.gpx", ridge.utf8_lossy())], scene)
@@ -58,12 +56,12 @@ test "an invalid file gives a located error and no card" with scenarios {
 }
 
 test "a valid file that makes no card says why" with scenarios {
-  track = "<trk><trkseg><trkpt lat='0' lon='0'/></trkseg></trk>"
+  one_point = "<trk><trkseg><trkpt lat='0' lon='0'/></trkseg></trk>"
   why = "<stdin>: the file is valid, but there's no card, because"
   with_tool(() => {
     expect run_command("-", input: "{header}</gpx>")
       == CommandResult { exit_code: 3, stderr: "{why} it has no track points\n" }
-    expect run_command("-", input: "{header}\n<wpt lat='0' lon='0'/>{track}</gpx>")
+    expect run_command("-", input: "{header}\n<wpt lat='0' lon='0'/>{one_point}</gpx>")
       == CommandResult {
         exit_code: 3,
         stderr: "<stdin>:2:1: warning: a waypoint has no name, so it's left off the card\n"
@@ -73,9 +71,9 @@ test "a valid file that makes no card says why" with scenarios {
 }
 
 test "two warnings about one place are both given" with scenarios {
-  track = "<trk><trkseg><trkpt lat='0' lon='0'/></trkseg></trk>"
+  one_point = "<trk><trkseg><trkpt lat='0' lon='0'/></trkseg></trk>"
   with_tool(() => {
-    expect run_command("-", input: "{header}{track}\n<wpt lat='0' lon='0'/></gpx>").stderr
+    expect run_command("-", input: "{header}{one_point}\n<wpt lat='0' lon='0'/></gpx>").stderr
       .starts_with(
         "<stdin>:2:1: warning: GPX 1.1 puts <wpt> before <trk>\n"
           + "<stdin>:2:1: warning: a waypoint has no name, so it's left off the card\n"
@@ -100,23 +98,7 @@ test "a reader that goes away ends the tool with 141" with scenarios {
   })
 }
 
-// The body begins on line 3.
-fn run_on(body: Str) -> CommandResult {
-  run_command("-", input: "<?xml version=\"1.0\" encoding=\"UTF-8\"?>\n{header}\n{body}\n</gpx>\n")
-}
-
-// A track along the equator. Its points are 0.01 degrees apart, each on a line of its own.
-fn track_through(elevations: [Str]) -> Text {
-  var track = "<trk>\n<trkseg>\n"
-  for i, elevation in elevations {
-    track += "<trkpt lat='0' lon='0.{i.zero_pad(2)}'><ele>{elevation}</ele></trkpt>\n"
-  }
-
-  track + "</trkseg>\n</trk>"
-}
-
-const gate_and_cairn = "<wpt lat='0' lon='0.00'><name>Gate</name></wpt>\n"
-  + "<wpt lat='0' lon='0.02'><name>Cairn</name></wpt>\n"
+const gate_and_cairn = waypoints([("0", "0.00", "Gate"), ("0", "0.02", "Cairn")])
 
 const no_data_warning = "warning: elevations of -9999 and -32768 are taken as missing\n"
 
@@ -136,20 +118,35 @@ test "a no-data elevation adds no climb, and marks its leg" with scenarios {
       the known ones alone, so the real climb may be more.
 
     """
-  track = track_through(["100", each("-9999", "-32768"), "160"])
+  no_data = each("-9999", "-32768")
+  input = gpx_file([
+    gate_and_cairn,
+    track([[("0", "0.00", "100"), ("0", "0.01", no_data), ("0", "0.02", "160")]]),
+  ])
   with_tool(() => {
-    expect run_on(gate_and_cairn + track)
+    expect run_command("-", input: input)
       == CommandResult { stdout, stderr: "<stdin>:8:27: {no_data_warning}" }
   })
 }
 
 test "a waypoint's no-data elevation gets the file's one warning" with scenarios {
-  waypoints = """
+  stops = """
     <wpt lat="0" lon="0.00"><name>Gate</name></wpt>
     <wpt lat="0" lon="0.02"><ele>-32768</ele><name>Hut</name></wpt>
     <wpt lat="0" lon="0.04"><name>Cairn</name></wpt>
-
     """
+  input = gpx_file([
+    stops,
+    track([
+      [
+        ("0", "0.00", "100"),
+        ("0", "0.01", "150"),
+        ("0", "0.02", "-32768.0"),
+        ("0", "0.03", "200"),
+        ("0", "0.04", "230"),
+      ],
+    ]),
+  ])
   stdout = """
     Trail card
     ==========
@@ -168,14 +165,18 @@ test "a waypoint's no-data elevation gets the file's one warning" with scenarios
 
     """
   with_tool(() => {
-    expect run_on(waypoints + track_through(["100", "150", "-32768.0", "200", "230"]))
+    expect run_command("-", input: input)
       == CommandResult { stdout, stderr: "<stdin>:4:25: {no_data_warning}" }
   })
 }
 
 test "an impossible elevation isn't guessed to mean no data" with scenarios {
+  input = gpx_file([
+    gate_and_cairn,
+    track([[("0", "0.00", "100"), ("0", "0.01", "-32767"), ("0", "0.02", "160")]]),
+  ])
   with_tool(() => {
-    expect run_on(gate_and_cairn + track_through(["100", "-32767", "160"])) == CommandResult {
+    expect run_command("-", input: input) == CommandResult {
       exit_code: 1,
       stderr: "<stdin>:8:27: error: elevation \"-32767\" is impossible: "
         + "it has to be from -12000 to 100000 meters\n",
@@ -183,8 +184,10 @@ test "an impossible elevation isn't guessed to mean no data" with scenarios {
   })
 }
 
-const shore_and_spring = "<wpt lat='0' lon='0.00'><name>Shore</name></wpt>\n"
-  + "<wpt lat='0' lon='0.02'><name>Spring</name></wpt>\n"
+const shore_and_spring = waypoints([("0", "0.00", "Shore"), ("0", "0.02", "Spring")])
+
+const below_sea_level =
+  track([[("0", "0.00", "-430"), ("0", "0.01", "-400"), ("0", "0.02", "-410")]])
 
 fn refusal(place: Str, message: Str) -> CommandResult {
   CommandResult { exit_code: 1, stderr: "<stdin>:{place}: error: {message}\n" }
@@ -201,27 +204,28 @@ test "a file with an impossible point in a route isn't called valid" with scenar
     </rte>
     """
   with_tool(() => {
-    expect run_on(shore_and_spring + routes)
+    expect run_command("-", input: gpx_file([shore_and_spring, routes]))
       == refusal("10:13", `latitude "999" is impossible: it has to be from -90 to 90`)
   })
 }
 
 test "a file with impossible or incomplete bounds gets no card" with scenarios {
-  walk = shore_and_spring + track_through(["-430", "-400", "-410"])
+  impossible = "<metadata>\n<bounds minlat='95' minlon='0' maxlat='1' maxlon='1'/>\n</metadata>"
+  incomplete = "<metadata>\n<bounds minlat='0' minlon='0' maxlat='1'/>\n</metadata>"
   with_tool(() => {
-    expect run_on(
-      "<metadata>\n<bounds minlat='95' minlon='0' maxlat='1' maxlon='1'/>\n</metadata>\n{walk}"
-    ) == refusal("4:17", `latitude "95" is impossible: it has to be from -90 to 90`)
-    expect run_on("<metadata>\n<bounds minlat='0' minlon='0' maxlat='1'/>\n</metadata>\n{walk}")
+    expect run_command("-", input: gpx_file([impossible, shore_and_spring, below_sea_level]))
+      == refusal("4:17", `latitude "95" is impossible: it has to be from -90 to 90`)
+    expect run_command("-", input: gpx_file([incomplete, shore_and_spring, below_sea_level]))
       == refusal("4:1", "<bounds> has no maxlon attribute")
   })
 }
 
 test "the whole map's bounds and a route add nothing to the card" with scenarios {
   metadata =
-    "<metadata>\n<bounds minlat='-90' minlon='-180' maxlat='90' maxlon='180'/>\n</metadata>\n"
+    "<metadata>\n<bounds minlat='-90' minlon='-180' maxlat='90' maxlon='180'/>\n</metadata>"
   route = "<rte>\n<rtept lat='10' lon='10'><ele>high</ele>"
-    + "<extensions><x:rpt xmlns:x='urn:x' lat='999' lon='0'/></extensions></rtept>\n</rte>\n"
+    + "<extensions><x:rpt xmlns:x='urn:x' lat='999' lon='0'/></extensions></rtept>\n</rte>"
+  input = gpx_file([metadata, shore_and_spring, route, below_sea_level])
   stdout = """
     Trail card
     ==========
@@ -235,71 +239,40 @@ test "the whole map's bounds and a route add nothing to the card" with scenarios
 
     """
   with_tool(() => {
-    expect run_on(metadata + shore_and_spring + route + track_through(["-430", "-400", "-410"]))
+    expect run_command("-", input: input)
       == CommandResult { stdout, stderr: "<stdin>:8:1: warning: routes are ignored\n" }
   })
 }
 
 test "an encoding's name isn't quoted unless it's ASCII" with scenarios {
-  walk = shore_and_spring + track_through(["-430", "-400", "-410"])
-  input = "<?xml version=\"1.0\" encoding=\"UTF-é8\"?>\n{header}\n{walk}</gpx>\n"
+  input = gpx_file([shore_and_spring, below_sea_level]).replace("UTF-8", "UTF-é8")
   with_tool(() => {
     expect run_command("-", input: input)
       == refusal("1:31", "the name of an encoding has to be ASCII")
   })
 }
 
-// Each stop is a latitude, a longitude and a name. Each point of a segment is a latitude, a
-// longitude and an elevation, which is left out if it's empty.
-fn gpx_file(stops: [(Str, Str, Str)], segments: [List<(Str, Str, Str)>]) -> Text {
-  var file = "{header}\n"
-  for (lat, lon, name) in stops {
-    file += "<wpt lat='{lat}' lon='{lon}'><name>{name}</name></wpt>\n"
-  }
-
-  file += "<trk>\n"
-  for segment in segments {
-    file += "<trkseg>\n"
-    for (lat, lon, elevation) in segment {
-      ele = if elevation.is_empty() { "" } else { "<ele>{elevation}</ele>" }
-      file += "<trkpt lat='{lat}' lon='{lon}'>{ele}</trkpt>\n"
-    }
-
-    file += "</trkseg>\n"
-  }
-
-  file + "</trk></gpx>\n"
-}
-
-// A walk along the equator, so the latitudes are left out.
-fn walk_file(stops: [(Str, Str)], segments: [List<(Str, Str)>]) -> Text {
-  gpx_file(
-    stops.map(((lon, name)) => ("0", lon, name)),
-    segments.map(segment => segment.map(((lon, elevation)) => ("0", lon, elevation))),
-  )
-}
-
 test "smoothing leaves out small changes, and says so" with scenarios {
-  input = walk_file(
-    [("0", "Gate"), ("0.008", "Cairn"), ("0.012", "Hut")],
-    [
+  input = gpx_file([
+    waypoints([("0", "0", "Gate"), ("0", "0.008", "Cairn"), ("0", "0.012", "Hut")]),
+    track([
       [
-        ("0", "100"),
-        ("0.001", "106"),
-        ("0.002", "101"),
-        ("0.003", "110"),
-        ("0.004", "100.1"),
-        ("0.005", "125"),
-        ("0.006", "115"),
-        ("0.007", "121"),
-        ("0.008", "118"),
-        ("0.009", "127"),
-        ("0.01", "119"),
-        ("0.011", "126"),
-        ("0.012", "117"),
+        ("0", "0", "100"),
+        ("0", "0.001", "106"),
+        ("0", "0.002", "101"),
+        ("0", "0.003", "110"),
+        ("0", "0.004", "100.1"),
+        ("0", "0.005", "125"),
+        ("0", "0.006", "115"),
+        ("0", "0.007", "121"),
+        ("0", "0.008", "118"),
+        ("0", "0.009", "127"),
+        ("0", "0.01", "119"),
+        ("0", "0.011", "126"),
+        ("0", "0.012", "117"),
       ],
-    ],
-  )
+    ]),
+  ])
   stdout = """
     Trail card
     ==========
@@ -336,18 +309,21 @@ test "smoothing is a whole number of meters, from 0 to 100" with scenarios {
 }
 
 test "a timed card goes by the smoothed climb, and marks all that follows a gap" with scenarios {
-  stops = [("0", "Gate"), ("0.02", "Ford"), ("0.04", "Col"), ("0.05", "Hut")]
-  input = walk_file(stops, [
-    [("0", "100"), ("0.004", "108"), ("0.008", "104")],
-    [
-      ("0.012", "400"),
-      ("0.016", "407"),
-      ("0.02", "403"),
-      ("0.025", "409"),
-      ("0.03", "-9999"),
-      ("0.04", "402"),
-      ("0.05", "502"),
-    ],
+  stops = [("0", "0", "Gate"), ("0", "0.02", "Ford"), ("0", "0.04", "Col"), ("0", "0.05", "Hut")]
+  input = gpx_file([
+    waypoints(stops),
+    track([
+      [("0", "0", "100"), ("0", "0.004", "108"), ("0", "0.008", "104")],
+      [
+        ("0", "0.012", "400"),
+        ("0", "0.016", "407"),
+        ("0", "0.02", "403"),
+        ("0", "0.025", "409"),
+        ("0", "0.03", "-9999"),
+        ("0", "0.04", "402"),
+        ("0", "0.05", "502"),
+      ],
+    ]),
   ])
   stdout = """
     Trail card
@@ -379,7 +355,7 @@ test "a timed card goes by the smoothed climb, and marks all that follows a gap"
     """
   with_tool(() => {
     expect run_command("- --smooth 10 --start 08:15", input: input)
-      == CommandResult { stdout, stderr: "<stdin>:17:27: {no_data_warning}" }
+      == CommandResult { stdout, stderr: "<stdin>:18:27: {no_data_warning}" }
   })
 }
 
@@ -409,10 +385,13 @@ test "a wrong start, pace, climb rate or rest is refused before the file is read
 }
 
 fn summit_and_tarn() -> Text {
-  walk_file(
-    [("0", "Car park"), ("0.01", "Summit"), ("0.03", "Tarn")],
-    [[("0", "100"), ("0.01", "250"), ("0.015", "200")], [("0.025", "300"), ("0.03", "280")]],
-  )
+  gpx_file([
+    waypoints([("0", "0", "Car park"), ("0", "0.01", "Summit"), ("0", "0.03", "Tarn")]),
+    track([
+      [("0", "0", "100"), ("0", "0.01", "250"), ("0", "0.015", "200")],
+      [("0", "0.025", "300"), ("0", "0.03", "280")],
+    ]),
+  ])
 }
 
 test "a rest delays the next arrival, and the last stop can't have one" with scenarios {
@@ -448,10 +427,18 @@ test "a rest delays the next arrival, and the last stop can't have one" with sce
 }
 
 test "a rest goes by the number on the card, and not by the waypoint" with scenarios {
-  input = walk_file(
-    [("0", "Car park"), ("0.0099", "Bridge"), ("0.0198", "Summit")],
-    [[("0", "100"), ("0.0099", "175"), ("0.0198", "476"), ("0.0099", "175"), ("0", "100")]],
-  )
+  input = gpx_file([
+    waypoints([("0", "0", "Car park"), ("0", "0.0099", "Bridge"), ("0", "0.0198", "Summit")]),
+    track([
+      [
+        ("0", "0", "100"),
+        ("0", "0.0099", "175"),
+        ("0", "0.0198", "476"),
+        ("0", "0.0099", "175"),
+        ("0", "0", "100"),
+      ],
+    ]),
+  ])
   stdout = """
     Trail card
     ==========
@@ -484,19 +471,24 @@ test "a rest goes by the number on the card, and not by the waypoint" with scena
 }
 
 test "the clock runs past midnight, and a rest keeps its arrival's mark" with scenarios {
-  input = walk_file(
-    [("0.01", "Road"), ("0.02", "Wall"), ("0.04", "Hut"), ("0.05", "Top")],
-    [
+  input = gpx_file([
+    waypoints([
+      ("0", "0.01", "Road"),
+      ("0", "0.02", "Wall"),
+      ("0", "0.04", "Hut"),
+      ("0", "0.05", "Top"),
+    ]),
+    track([
       [
-        ("0", "50"),
-        ("0.01", "100"),
-        ("0.02", "130"),
-        ("0.03", ""),
-        ("0.04", "630"),
-        ("0.05", "700"),
+        ("0", "0", "50"),
+        ("0", "0.01", "100"),
+        ("0", "0.02", "130"),
+        ("0", "0.03", ""),
+        ("0", "0.04", "630"),
+        ("0", "0.05", "700"),
       ],
-    ],
-  )
+    ]),
+  ])
   stdout = """
     Trail card
     ==========
@@ -543,17 +535,21 @@ test "a misplaced rest is reported after the warnings, unless there's no card an
   with_tool(() => {
     expect run_command("ridge.gpx {options}")
       == CommandResult { exit_code: 2, stderr: run_command("ridge.gpx").stderr + error }
-    for input in ["<gpx", "{header}</gpx>", walk_file([("0", "Gate")], [[("0", "")]])] {
+    for input in [
+      "<gpx",
+      "{header}</gpx>",
+      gpx_file([waypoints([("0", "0", "Gate")]), track([[("0", "0", "")]])]),
+    ] {
       expect run_command("- {options}", input: input) == run_command("-", input: input)
     }
   })
 }
 
 fn start_and_finish() -> Text {
-  walk_file(
-    [("0", "Start"), ("0", "Finish"), ("0.01", "Summit")],
-    [[("0", "100"), ("0.01", "250"), ("0", "100")]],
-  )
+  gpx_file([
+    waypoints([("0", "0", "Start"), ("0", "0", "Finish"), ("0", "0.01", "Summit")]),
+    track([[("0", "0", "100"), ("0", "0.01", "250"), ("0", "0", "100")]]),
+  ])
 }
 
 test "stops at one spot share a line, and each keeps its own (again)" with scenarios {
@@ -611,10 +607,10 @@ const too_few_stops = "<stdin>: the file is valid, but there's no card, because 
   + "its track makes fewer than two stops at named waypoints\n"
 
 test "stops that all come to one line make no card" with scenarios {
-  input = walk_file(
-    [("0.01", "Cairn"), ("0.01", "Trig point")],
-    [[("0", "100"), ("0.01", "250"), ("0.02", "100")]],
-  )
+  input = gpx_file([
+    waypoints([("0", "0.01", "Cairn"), ("0", "0.01", "Trig point")]),
+    track([[("0", "0", "100"), ("0", "0.01", "250"), ("0", "0.02", "100")]]),
+  ])
   arguments = each("-", "- --start 09:00 --rest 1=5")
   with_tool(() => {
     expect run_command(arguments, input: input)
@@ -624,7 +620,10 @@ test "stops that all come to one line make no card" with scenarios {
 
 test "a leg with a gap keeps its row, though it measures nothing" with scenarios {
   pier = each("0.01", "0.00001")
-  input = walk_file([("0", "Ferry"), (pier, "Pier")], [[("0", "100")], [(pier, "100")]])
+  input = gpx_file([
+    waypoints([("0", "0", "Ferry"), ("0", pier, "Pier")]),
+    track([[("0", "0", "100")], [("0", pier, "100")]]),
+  ])
   stdout = """
     Trail card
     ==========
@@ -646,24 +645,24 @@ test "a leg with a gap keeps its row, though it measures nothing" with scenarios
 }
 
 test "several legs make one line, and their meters count only in the total" with scenarios {
-  input = walk_file(
-    [
-      ("0", "Gate"),
-      ("0.01008", "Shelter"),
-      ("0.01", "Cairn"),
-      ("0.01004", "Trig point"),
-      ("0.02008", "Tarn"),
-    ],
-    [
+  input = gpx_file([
+    waypoints([
+      ("0", "0", "Gate"),
+      ("0", "0.01008", "Shelter"),
+      ("0", "0.01", "Cairn"),
+      ("0", "0.01004", "Trig point"),
+      ("0", "0.02008", "Tarn"),
+    ]),
+    track([
       [
-        ("0", "100"),
-        ("0.01", "250"),
-        ("0.01004", "250.4"),
-        ("0.01008", "250.8"),
-        ("0.02008", "200"),
+        ("0", "0", "100"),
+        ("0", "0.01", "250"),
+        ("0", "0.01004", "250.4"),
+        ("0", "0.01008", "250.8"),
+        ("0", "0.02008", "200"),
       ],
-    ],
-  )
+    ]),
+  ])
   stdout = """
     Trail card
     ==========
@@ -684,24 +683,24 @@ test "several legs make one line, and their meters count only in the total" with
 }
 
 test "a leg of 0.01 km, or one that climbs 1 m, keeps its row" with scenarios {
-  input = walk_file(
-    [
-      ("0", "Gate"),
-      ("0.000044", "Sign"),
-      ("0.00009", "Stile"),
-      ("0.0001", "Step"),
-      ("0.0101", "Hut"),
-    ],
-    [
+  input = gpx_file([
+    waypoints([
+      ("0", "0", "Gate"),
+      ("0", "0.000044", "Sign"),
+      ("0", "0.00009", "Stile"),
+      ("0", "0.0001", "Step"),
+      ("0", "0.0101", "Hut"),
+    ]),
+    track([
       [
-        ("0", "100"),
-        ("0.000044", "100.499"),
-        ("0.00009", "100"),
-        ("0.0001", "100.5"),
-        ("0.0101", "160.5"),
+        ("0", "0", "100"),
+        ("0", "0.000044", "100.499"),
+        ("0", "0.00009", "100"),
+        ("0", "0.0001", "100.5"),
+        ("0", "0.0101", "160.5"),
       ],
-    ],
-  )
+    ]),
+  ])
   stdout = """
     Trail card
     ==========
@@ -724,10 +723,10 @@ test "a leg of 0.01 km, or one that climbs 1 m, keeps its row" with scenarios {
 }
 
 test "a repeat can share its line with a first visit" with scenarios {
-  input = walk_file(
-    [("0", "Car park"), ("0.01", "Summit"), ("-0.0006", "Cafe")],
-    [[("0", "100"), ("0.01", "250"), ("-0.0003", "100")]],
-  )
+  input = gpx_file([
+    waypoints([("0", "0", "Car park"), ("0", "0.01", "Summit"), ("0", "-0.0006", "Cafe")]),
+    track([[("0", "0", "100"), ("0", "0.01", "250"), ("0", "-0.0003", "100")]]),
+  ])
   stdout = """
     Trail card
     ==========
@@ -748,10 +747,10 @@ test "a repeat can share its line with a first visit" with scenarios {
 }
 
 test "a short leg whose climb is unknown keeps its row" with scenarios {
-  input = walk_file(
-    [("0", "Gate"), ("0", "Sign"), ("0.00001", "Stile")],
-    [[("0", ""), ("0.00001", "100")]],
-  )
+  input = gpx_file([
+    waypoints([("0", "0", "Gate"), ("0", "0", "Sign"), ("0", "0.00001", "Stile")]),
+    track([[("0", "0", ""), ("0", "0.00001", "100")]]),
+  ])
   with_tool(() => {
     expect run_command("-", input: input).stdout
       .contains("  1. Gate / Sign\n  |       0.00 km   unknown  CLIMB INCOMPLETE\n  2. Stile\n")
@@ -759,10 +758,10 @@ test "a short leg whose climb is unknown keeps its row" with scenarios {
 }
 
 test "the smoothed climb decides whether a leg has a row" with scenarios {
-  input = walk_file(
-    [("0", "Cairn"), ("0.00002", "Trig point")],
-    [[("0", "100"), ("0.00001", "103"), ("0.00002", "100")]],
-  )
+  input = gpx_file([
+    waypoints([("0", "0", "Cairn"), ("0", "0.00002", "Trig point")]),
+    track([[("0", "0", "100"), ("0", "0.00001", "103"), ("0", "0.00002", "100")]]),
+  ])
   with_tool(() => {
     expect run_command("-", input: input).stdout.contains("  |       0.00 km       3 m\n")
     expect run_command("- --smooth 10", input: input)
@@ -771,17 +770,17 @@ test "the smoothed climb decides whether a leg has a row" with scenarios {
 }
 
 test "the climb after the last stop is in its note, and not in the total" with scenarios {
-  input = gpx_file(
-    [("46", "7", "Car park"), ("46.005", "7", "Hut"), ("46.00585", "7", "Lake")],
-    [
+  input = gpx_file([
+    waypoints([("46", "7", "Car park"), ("46.005", "7", "Hut"), ("46.00585", "7", "Lake")]),
+    track([
       [
         ("46", "7", "1000"),
         ("46.005", "7", "1000"),
         ("46.00585", "7", "940"),
         ("46.005", "7", "1000"),
       ],
-    ],
-  )
+    ]),
+  ])
   stdout = """
     Trail card
     ==========
@@ -804,18 +803,21 @@ test "the climb after the last stop is in its note, and not in the total" with s
   })
 }
 
-// Each point is a latitude and an elevation.
-fn past_gate_and_tarn(segments: [List<(Str, Str)>]) -> Text {
-  gpx_file(
-    [("46.01", "7", "Gate"), ("46.02", "7", "Tarn")],
-    segments.map(segment => segment.map(((lat, elevation)) => (lat, "7", elevation))),
-  )
-}
+const gate_and_tarn = waypoints([("46.01", "7", "Gate"), ("46.02", "7", "Tarn")])
 
 test "an uncounted climb that may be short says so, and marks nothing else" with scenarios {
-  input = past_gate_and_tarn([
-    [("46", "900"), ("46.005", ""), ("46.01", "1000"), ("46.02", "1050"), ("46.025", "1070")],
-    [("46.04", "1500"), ("46.045", "1510")],
+  input = gpx_file([
+    gate_and_tarn,
+    track([
+      [
+        ("46", "7", "900"),
+        ("46.005", "7", ""),
+        ("46.01", "7", "1000"),
+        ("46.02", "7", "1050"),
+        ("46.025", "7", "1070"),
+      ],
+      [("46.04", "7", "1500"), ("46.045", "7", "1510")],
+    ]),
   ])
   stdout = """
     Trail card
@@ -856,7 +858,12 @@ const gate_to_tarn = """
   """
 
 test "an uncounted climb may be unknown, and one of 0 m has no line" with scenarios {
-  input = past_gate_and_tarn([[("46", ""), ("46.01", "1000"), ("46.02", "1050"), ("46.03", "900")]])
+  input = gpx_file([
+    gate_and_tarn,
+    track([
+      [("46", "7", ""), ("46.01", "7", "1000"), ("46.02", "7", "1050"), ("46.03", "7", "900")],
+    ]),
+  ])
   stdout = """
     {gate_to_tarn}
     Not counted: 1.11 km of track before the first stop.
@@ -870,17 +877,20 @@ test "an uncounted climb may be unknown, and one of 0 m has no line" with scenar
 }
 
 test "an uncounted climb is smoothed and rounded as a leg's is" with scenarios {
-  input = past_gate_and_tarn([
-    [
-      ("46", "980"),
-      ("46.002", "986"),
-      ("46.004", "981"),
-      ("46.006", "987"),
-      ("46.008", "982"),
-      ("46.01", "1000"),
-      ("46.02", "1050"),
-      ("46.03", "1050.4"),
-    ],
+  input = gpx_file([
+    gate_and_tarn,
+    track([
+      [
+        ("46", "7", "980"),
+        ("46.002", "7", "986"),
+        ("46.004", "7", "981"),
+        ("46.006", "7", "987"),
+        ("46.008", "7", "982"),
+        ("46.01", "7", "1000"),
+        ("46.02", "7", "1050"),
+        ("46.03", "7", "1050.4"),
+      ],
+    ]),
   ])
   stdout = """
     {gate_to_tarn}
@@ -917,8 +927,9 @@ fn out_and_back_card(names: Str) -> Text {
 
 test "a stop beyond the turn of an out-and-back walk comes last" with scenarios {
   cairn = (each("46.006", "46.0056"), "7", "Cairn")
-  input = gpx_file(each([car_park, cairn, trig_point], [car_park, trig_point, cairn]), [
-    [("46", "7", "1000"), ("46.006", "7", "1150"), ("46", "7", "1000")],
+  input = gpx_file([
+    waypoints(each([car_park, cairn, trig_point], [car_park, trig_point, cairn])),
+    track([[("46", "7", "1000"), ("46.006", "7", "1150"), ("46", "7", "1000")]]),
   ])
   stdout = out_and_back_card("Cairn / Trig point")
   with_tool(() => {
@@ -927,15 +938,15 @@ test "a stop beyond the turn of an out-and-back walk comes last" with scenarios 
 }
 
 test "a walk turns back even after a halt, and by a shorter step" with scenarios {
-  input = gpx_file(
-    [
+  input = gpx_file([
+    waypoints([
       car_park,
       trig_point,
       ("46.006", "7", "Shelter"),
       ("46.0056", "7", "Cairn"),
       ("46.0064", "7", "View"),
-    ],
-    [
+    ]),
+    track([
       [
         ("46", "7", "1000"),
         ("46.006", "7", "1150"),
@@ -943,8 +954,8 @@ test "a walk turns back even after a halt, and by a shorter step" with scenarios
         ("46.002", "7", "1050"),
         ("46", "7", "1000"),
       ],
-    ],
-  )
+    ]),
+  ])
   stdout = out_and_back_card("Cairn / Shelter / Trig point / View")
   with_tool(() => {
     expect run_command("-", input: input) == CommandResult { stdout }
@@ -952,10 +963,10 @@ test "a walk turns back even after a halt, and by a shorter step" with scenarios
 }
 
 test "a step that's 6 degrees from straight back turns back" with scenarios {
-  input = gpx_file(
-    [car_park, trig_point, ("46.0056", "7", "Cairn"), ("46", "6.9991", "Bus stop")],
-    [[("46", "7", "1000"), ("46.006", "7", "1150"), ("46", "6.9991", "1000")]],
-  )
+  input = gpx_file([
+    waypoints([car_park, trig_point, ("46.0056", "7", "Cairn"), ("46", "6.9991", "Bus stop")]),
+    track([[("46", "7", "1000"), ("46.006", "7", "1150"), ("46", "6.9991", "1000")]]),
+  ])
   stdout = """
     Trail card
     ==========
@@ -976,15 +987,15 @@ test "a step that's 6 degrees from straight back turns back" with scenarios {
 }
 
 test "at 30 degrees from straight back, a stop on the step out comes last" with scenarios {
-  input = gpx_file(
-    [
+  input = gpx_file([
+    waypoints([
       car_park,
       ("46.00569", "6.99974", "Stile"),
       ("46.0059", "7", "Cairn"),
       ("46", "6.995", "Bus stop"),
-    ],
-    [[("46", "7", "1000"), ("46.006", "7", "1150"), ("46", "6.995", "1000")]],
-  )
+    ]),
+    track([[("46", "7", "1000"), ("46.006", "7", "1150"), ("46", "6.995", "1000")]]),
+  ])
   stdout = """
     Trail card
     ==========
