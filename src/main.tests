@@ -1,10 +1,7 @@
 // These tests run the real main on a simulated machine.
 import server/scenarios { CommandResult, run_command, start_command }
-import ./samples { gpx_file, header, ridge, track, waypoints }
-
-fn with_tool(scene: fn()) {
-  scenarios.run(main, autostart: false, files: [("ridge.gpx", ridge.utf8_lossy())], scene)
-}
+import ./samples { gpx_file, header, track, waypoints }
+import ./tool { no_data_warning, usage_error, with_tool }
 
 test "the example gives a card, and reports what it leaves out" with scenarios {
   stdout = """
@@ -42,16 +39,6 @@ test "the tolerance decides which waypoints are stops" with scenarios {
   with_tool(() => {
     expect run_command("ridge.gpx --tolerance 2952").stdout.contains("Fox & Hounds")
     expect not run_command("ridge.gpx --tolerance 2951").stdout.contains("Fox & Hounds")
-  })
-}
-
-test "an invalid file gives a located error and no card" with scenarios {
-  with_tool(() => {
-    expect run_command("-", input: "{header}\n<wpt lat='4\u{9b}5' lon='0'/></gpx>")
-      == CommandResult {
-        exit_code: 1,
-        stderr: "<stdin>:2:11: error: latitude \"4\\xc2\\x9b5\" isn't a decimal number\n",
-      }
   })
 }
 
@@ -95,216 +82,6 @@ test "a reader that goes away ends the tool with 141" with scenarios {
     process = start_command("ridge.gpx")
     process.close_output()
     expect process.wait_for_exit(1m) == 141
-  })
-}
-
-const gate_and_cairn = waypoints([("0", "0.00", "Gate"), ("0", "0.02", "Cairn")])
-
-const no_data_warning = "warning: elevations of -9999 and -32768 are taken as missing\n"
-
-test "a no-data elevation adds no climb, and marks its leg" with scenarios {
-  stdout = """
-    Trail card
-    ==========
-
-             Distance     Climb
-      1. Gate
-      |       2.22 km      60 m  CLIMB INCOMPLETE
-      2. Cairn
-    ---------------------------
-    Total     2.22 km      60 m  CLIMB INCOMPLETE
-
-    CLIMB INCOMPLETE: some elevations are missing. The figure comes from
-      the known ones alone, so the real climb may be more.
-
-    """
-  no_data = each("-9999", "-32768")
-  input = gpx_file([
-    gate_and_cairn,
-    track([[("0", "0.00", "100"), ("0", "0.01", no_data), ("0", "0.02", "160")]]),
-  ])
-  with_tool(() => {
-    expect run_command("-", input: input)
-      == CommandResult { stdout, stderr: "<stdin>:8:27: {no_data_warning}" }
-  })
-}
-
-test "a waypoint's no-data elevation gets the file's one warning" with scenarios {
-  stops = """
-    <wpt lat="0" lon="0.00"><name>Gate</name></wpt>
-    <wpt lat="0" lon="0.02"><ele>-32768</ele><name>Hut</name></wpt>
-    <wpt lat="0" lon="0.04"><name>Cairn</name></wpt>
-    """
-  input = gpx_file([
-    stops,
-    track([
-      [
-        ("0", "0.00", "100"),
-        ("0", "0.01", "150"),
-        ("0", "0.02", "-32768.0"),
-        ("0", "0.03", "200"),
-        ("0", "0.04", "230"),
-      ],
-    ]),
-  ])
-  stdout = """
-    Trail card
-    ==========
-
-             Distance     Climb
-      1. Gate
-      |       2.22 km      50 m  CLIMB INCOMPLETE
-      2. Hut
-      |       2.22 km      30 m  CLIMB INCOMPLETE
-      3. Cairn
-    ---------------------------
-    Total     4.45 km      80 m  CLIMB INCOMPLETE
-
-    CLIMB INCOMPLETE: some elevations are missing. The figure comes from
-      the known ones alone, so the real climb may be more.
-
-    """
-  with_tool(() => {
-    expect run_command("-", input: input)
-      == CommandResult { stdout, stderr: "<stdin>:4:25: {no_data_warning}" }
-  })
-}
-
-test "an impossible elevation isn't guessed to mean no data" with scenarios {
-  input = gpx_file([
-    gate_and_cairn,
-    track([[("0", "0.00", "100"), ("0", "0.01", "-32767"), ("0", "0.02", "160")]]),
-  ])
-  with_tool(() => {
-    expect run_command("-", input: input) == CommandResult {
-      exit_code: 1,
-      stderr: "<stdin>:8:27: error: elevation \"-32767\" is impossible: "
-        + "it has to be from -12000 to 100000 meters\n",
-    }
-  })
-}
-
-const shore_and_spring = waypoints([("0", "0.00", "Shore"), ("0", "0.02", "Spring")])
-
-const below_sea_level =
-  track([[("0", "0.00", "-430"), ("0", "0.01", "-400"), ("0", "0.02", "-410")]])
-
-fn refusal(place: Str, message: Str) -> CommandResult {
-  CommandResult { exit_code: 1, stderr: "<stdin>:{place}: error: {message}\n" }
-}
-
-test "a file with an impossible point in a route isn't called valid" with scenarios {
-  routes = """
-    <rte>
-    <rtept lat="0" lon="0"/>
-    </rte>
-    <rte>
-    <rtept lat="0" lon="0"/>
-    <rtept lat="999" lon="0"/>
-    </rte>
-    """
-  with_tool(() => {
-    expect run_command("-", input: gpx_file([shore_and_spring, routes]))
-      == refusal("10:13", `latitude "999" is impossible: it has to be from -90 to 90`)
-  })
-}
-
-test "a file with impossible or incomplete bounds gets no card" with scenarios {
-  impossible = "<metadata>\n<bounds minlat='95' minlon='0' maxlat='1' maxlon='1'/>\n</metadata>"
-  incomplete = "<metadata>\n<bounds minlat='0' minlon='0' maxlat='1'/>\n</metadata>"
-  with_tool(() => {
-    expect run_command("-", input: gpx_file([impossible, shore_and_spring, below_sea_level]))
-      == refusal("4:17", `latitude "95" is impossible: it has to be from -90 to 90`)
-    expect run_command("-", input: gpx_file([incomplete, shore_and_spring, below_sea_level]))
-      == refusal("4:1", "<bounds> has no maxlon attribute")
-  })
-}
-
-test "the whole map's bounds and a route add nothing to the card" with scenarios {
-  metadata =
-    "<metadata>\n<bounds minlat='-90' minlon='-180' maxlat='90' maxlon='180'/>\n</metadata>"
-  route = "<rte>\n<rtept lat='10' lon='10'><ele>high</ele>"
-    + "<extensions><x:rpt xmlns:x='urn:x' lat='999' lon='0'/></extensions></rtept>\n</rte>"
-  input = gpx_file([metadata, shore_and_spring, route, below_sea_level])
-  stdout = """
-    Trail card
-    ==========
-
-             Distance     Climb
-      1. Shore
-      |       2.22 km      30 m
-      2. Spring
-    ---------------------------
-    Total     2.22 km      30 m
-
-    """
-  with_tool(() => {
-    expect run_command("-", input: input)
-      == CommandResult { stdout, stderr: "<stdin>:8:1: warning: routes are ignored\n" }
-  })
-}
-
-test "an encoding's name isn't quoted unless it's ASCII" with scenarios {
-  input = gpx_file([shore_and_spring, below_sea_level]).replace("UTF-8", "UTF-é8")
-  with_tool(() => {
-    expect run_command("-", input: input)
-      == refusal("1:31", "the name of an encoding has to be ASCII")
-  })
-}
-
-test "smoothing leaves out small changes, and says so" with scenarios {
-  input = gpx_file([
-    waypoints([("0", "0", "Gate"), ("0", "0.008", "Cairn"), ("0", "0.012", "Hut")]),
-    track([
-      [
-        ("0", "0", "100"),
-        ("0", "0.001", "106"),
-        ("0", "0.002", "101"),
-        ("0", "0.003", "110"),
-        ("0", "0.004", "100.1"),
-        ("0", "0.005", "125"),
-        ("0", "0.006", "115"),
-        ("0", "0.007", "121"),
-        ("0", "0.008", "118"),
-        ("0", "0.009", "127"),
-        ("0", "0.01", "119"),
-        ("0", "0.011", "126"),
-        ("0", "0.012", "117"),
-      ],
-    ]),
-  ])
-  stdout = """
-    Trail card
-    ==========
-
-             Distance     Climb
-      1. Gate
-      |       0.89 km      28 m
-      2. Cairn
-      |       0.44 km       0 m
-      3. Hut
-    ---------------------------
-    Total     1.33 km      28 m
-
-    Climb is smoothed: changes of less than 10 m may be left out.
-
-    """
-  with_tool(() => {
-    expect run_command("- --smooth 10", input: input) == CommandResult { stdout }
-    expect run_command("- --smooth 0", input: input) == run_command("-", input: input)
-    expect run_command("- --smooth 100", input: input).stdout.contains("1.33 km      18 m\n")
-  })
-}
-
-fn usage_error(message: Str) -> CommandResult {
-  CommandResult { exit_code: 2, stderr: "trailcard: {message} (see --help)\n" }
-}
-
-test "smoothing is a whole number of meters, from 0 to 100" with scenarios {
-  with_tool(() => {
-    expect run_command("ridge.gpx --smooth 101") == usage_error("--smooth must be 0 to 100")
-    expect run_command("ridge.gpx --smooth -1") == usage_error("--smooth must be 0 to 100")
-    expect run_command("ridge.gpx --smooth 2.5") == usage_error("--smooth has to be an integer")
   })
 }
 
