@@ -9,10 +9,11 @@ fn track(meters: [Int]) -> List<Point> {
   meters.map(each_one => Point { position: north(each_one), elevation: none, segment: 0 })
 }
 
-fn named(meters: [Int]) -> List<Waypoint> {
-  place_in_file = scan.Position { line: 1, column: 1 }
-  meters.map(each_one => Waypoint { name: "W", position: north(each_one), place_in_file })
+fn waypoint_at(position: Position) -> Waypoint {
+  Waypoint { name: "W", position, place_in_file: scan.Position { line: 1, column: 1 } }
 }
+
+fn named(meters: [Int]) -> List<Waypoint> { meters.map(each_one => waypoint_at(north(each_one))) }
 
 fn visits_to_origin(meters: [Int]) -> List<Size> { visits(track(meters), north(0), tolerance) }
 
@@ -123,9 +124,7 @@ test "waypoints on the path are in the order that the walker meets them" (
   offsets: List<Offset>,
 ) {
   along = offsets.map(offset => (Int(near) - 1) * 300 + offset)
-  place_in_file = scan.Position { line: 1, column: 1 }
-  waypoints =
-    along.map(meters => Waypoint { name: "W", position: walk.place(meters), place_in_file })
+  waypoints = along.map(meters => waypoint_at(walk.place(meters)))
   route = match_waypoints(walk.points(), waypoints, tolerance).stops
   expect route.map(stop => along[stop.waypoint]) == along.sorted()
 }
@@ -170,13 +169,7 @@ type SpotOffset = Int where -35_000 <= it <= 35_000
 
 // Returns the indexes of the spots that make a stop at that point, in the card's order.
 fn Hairpin.order_at(self, points: [Point], point: Size, spots: [Spot]) -> List<Size> {
-  place_in_file = scan.Position { line: 1, column: 1 }
-  waypoints = spots.map(spot => Waypoint {
-    name: "W",
-    position: @place(F64(spot.ahead), F64(spot.right)),
-    place_in_file,
-  })
-
+  waypoints = spots.map(spot => waypoint_at(@place(F64(spot.ahead), F64(spot.right))))
   route = match_waypoints(points, waypoints, tolerance).stops
   route.filter(stop => stop.point == point).map(stop => stop.waypoint)
 }
