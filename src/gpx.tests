@@ -81,6 +81,12 @@ test "bad coordinates and elevations are located" {
   expect error_in_waypoint(" <ele/>") == `3:2: elevation "" isn't a decimal number`
 }
 
+test "in a point's tag, an absent coordinate comes first, then an unknown attribute, then a value" {
+  expect error_in_body("<wpt id='1' lat='91'/>") == "2:1: <wpt> has no lon attribute"
+  expect error_in_body("<wpt lat='91' lon='2' id='1'/>")
+    == "2:23: <wpt> can't have the attribute id"
+}
+
 test "a route point's coordinates get just the error that a track point's would" {
   lat = each("", " lat='90'", " lat='-90.1'", " lat='north'", " lat=''")
   lon = each("", " lon='-180'", " lon='180'", " lon='1e1'")

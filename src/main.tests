@@ -1,7 +1,7 @@
 // Tests the command as a whole: its example, its warnings and its exit codes. Each other subject
 // has a main_*.tests of its own.
 import server/scenarios { CommandResult, run_command, start_command }
-import ./samples { header }
+import ./samples { gpx_file, header, track, waypoints }
 import ./tool { with_tool }
 
 test "the example gives a card, and reports what it leaves out" with scenarios {
@@ -33,6 +33,32 @@ test "the example gives a card, and reports what it leaves out" with scenarios {
     + "ridge.gpx:27:3: warning: extensions are ignored\n"
   with_tool(() => {
     expect run_command("ridge.gpx") == CommandResult { stdout, stderr }
+  })
+}
+
+test "the metadata gives the title, and a waypoint that's left off gets a located warning"
+    with scenarios {
+  input = gpx_file([
+    "<metadata><name>Tarn &amp; back</name></metadata>",
+    waypoints([("46", "7", "Gate"), ("46.02", "7", "Pub"), ("46.01", "7", "Tarn")]),
+    track([[("46", "7", "1000"), ("46.01", "7", "1080")]]),
+  ])
+  stdout = """
+    Tarn & back
+    ===========
+
+             Distance     Climb
+      1. Gate
+      |       1.11 km      80 m
+      2. Tarn
+    ---------------------------
+    Total     1.11 km      80 m
+
+    """
+  stderr = "<stdin>:5:1: warning: waypoint \"Pub\" is 1,112 m from the nearest track point "
+    + "(the tolerance is 50 m), so it's left off the card\n"
+  with_tool(() => {
+    expect run_command("-", input: input) == CommandResult { stdout, stderr }
   })
 }
 

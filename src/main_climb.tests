@@ -1,4 +1,4 @@
-// Tests the climb on the card: missing elevations and smoothing.
+// Tests the climb on the card: missing elevations, gaps and smoothing.
 import server/scenarios { CommandResult, run_command }
 import ./samples { gpx_file, track, waypoints }
 import ./tool { no_data_warning, usage_error, with_tool }
@@ -84,6 +84,64 @@ test "an impossible elevation isn't guessed to mean no data" with scenarios {
       stderr: "<stdin>:8:27: error: elevation \"-32767\" is impossible: "
         + "it has to be from -12000 to 100000 meters\n",
     }
+  })
+}
+
+test "a rise past a stop with no elevation leaves both legs and the total unknown" with scenarios {
+  input = gpx_file([
+    waypoints([("46", "7", "Gate"), ("46.01", "7", "Hut"), ("46.02", "7", "Top")]),
+    track([[("46", "7", "100"), ("46.01", "7", ""), ("46.02", "7", "900")]]),
+  ])
+  stdout = """
+    Trail card
+    ==========
+
+             Distance     Climb
+      1. Gate
+      |       1.11 km   unknown  CLIMB INCOMPLETE
+      2. Hut
+      |       1.11 km   unknown  CLIMB INCOMPLETE
+      3. Top
+    ---------------------------
+    Total     2.22 km   unknown  CLIMB INCOMPLETE
+
+    CLIMB INCOMPLETE: some elevations are missing. The figure comes from
+      the known ones alone, so the real climb may be more.
+
+    """
+  with_tool(() => {
+    expect run_command("-", input: input) == CommandResult { stdout }
+  })
+}
+
+test "gaps between segments and tracks add nothing, and an empty segment is no gap" with scenarios {
+  input = gpx_file([
+    waypoints([("46", "7", "Gate"), ("46.05", "7", "Hut")]),
+    track([
+      [("46", "7", "1000"), ("46.01", "7", "1010")],
+      [],
+      [("46.02", "7", "1200"), ("46.03", "7", "1220")],
+    ]),
+    track([[("46.04", "7", "1500"), ("46.05", "7", "1530")]])
+      .replace("<trk>", "<trk><name>Day two</name>"),
+  ])
+  stdout = """
+    Day two
+    =======
+
+             Distance     Climb
+      1. Gate
+      |       3.34 km      60 m  2 GAPS
+      2. Hut
+    ---------------------------
+    Total     3.34 km      60 m  2 GAPS
+
+    GAP: the recording breaks off. No distance or climb is counted across
+      the break, so the real leg may be longer and climb more.
+
+    """
+  with_tool(() => {
+    expect run_command("-", input: input) == CommandResult { stdout }
   })
 }
 

@@ -138,3 +138,35 @@ test "an uncounted climb is smoothed and rounded as a leg's is" with scenarios {
     expect run_command("- --smooth 10", input: input) == CommandResult { stdout }
   })
 }
+
+test "under 5 m has no note even if it climbs, and a gap alone has no second line" with scenarios {
+  input = gpx_file([
+    waypoints([("46.00004", "7", "Gate"), ("46.01004", "7", "Tarn")]),
+    track([
+      [
+        ("46", "7", "997"),
+        ("46.00004", "7", "1000"),
+        ("46.01004", "7", "1050"),
+        ("46.015", "7", "1040"),
+      ],
+      [("46.03", "7", "1500"), ("46.035", "7", "1490")],
+    ]),
+  ])
+  stdout = """
+    Trail card
+    ==========
+
+             Distance     Climb
+      1. Gate
+      |       1.11 km      50 m
+      2. Tarn
+    ---------------------------
+    Total     1.11 km      50 m
+
+    Not counted: 1.11 km of track after the last stop.
+
+    """
+  with_tool(() => {
+    expect run_command("-", input: input) == CommandResult { stdout }
+  })
+}

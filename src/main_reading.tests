@@ -22,6 +22,19 @@ test "an invalid file gives a located error and no card" with scenarios {
   })
 }
 
+test "a point's latitude is reported before its longitude, wherever they're written"
+    with scenarios {
+  input = gpx_file([
+    waypoints([("46", "7", "Gate"), ("46.01", "7", "Tarn")]),
+    "<trk>\n<trkseg>\n<trkpt lat='46' lon='7'><ele>1000</ele></trkpt>",
+    "<trkpt lon='181' lat='91'><ele>1080</ele></trkpt>\n</trkseg>\n</trk>",
+  ])
+  with_tool(() => {
+    expect run_command("-", input: input)
+      == refusal("8:23", `latitude "91" is impossible: it has to be from -90 to 90`)
+  })
+}
+
 test "a file with an impossible point in a route isn't called valid" with scenarios {
   routes = """
     <rte>

@@ -30,6 +30,47 @@ test "the tolerance decides which waypoints are stops" with scenarios {
   })
 }
 
+test "a smaller tolerance lists a stop on both sides of a short side trip" with scenarios {
+  input = gpx_file([
+    waypoints([
+      ("46", "7", "Car park"),
+      ("46.01", "7", "Col"),
+      ("46.0108", "7", "Top"),
+      ("46.01", "7.01", "End"),
+    ]),
+    track([
+      [
+        ("46", "7", "1000"),
+        ("46.00997", "7", "1200"),
+        ("46.0108", "7", "1240"),
+        ("46.01001", "7", "1200"),
+        ("46.01", "7.01", "1100"),
+      ],
+    ]),
+  ])
+  stdout = """
+    Trail card
+    ==========
+
+             Distance     Climb
+      1. Car park
+      |       1.11 km     200 m
+      2. Col
+      |       0.09 km      40 m
+      3. Top
+      |       0.09 km       0 m
+      4. Col (again)
+      |       0.77 km       0 m
+      5. End
+    ---------------------------
+    Total     2.06 km     240 m
+
+    """
+  with_tool(() => {
+    expect run_command("- --tolerance 30", input: input) == CommandResult { stdout }
+  })
+}
+
 test "a stop beyond the turn of an out-and-back walk comes last" with scenarios {
   cairn = (each("46.006", "46.0056"), "7", "Cairn")
   input = gpx_file([
@@ -113,6 +154,36 @@ test "at 30 degrees from straight back, a stop on the step out comes last" with 
       3. Bus stop
     ---------------------------
     Total     1.44 km     150 m
+
+    """
+  with_tool(() => {
+    expect run_command("-", input: input) == CommandResult { stdout }
+  })
+}
+
+test "a walk doesn't turn back at the first point after a gap" with scenarios {
+  input = gpx_file([
+    waypoints([("46", "7", "Car park"), ("46.0058", "7", "Cairn"), ("46.0061", "7", "Trig point")]),
+    track([
+      [("46", "7", "1000"), ("46.003", "7", "1070")],
+      [("46.006", "7", "1150"), ("46", "7", "1000")],
+    ]),
+  ])
+  stdout = """
+    Trail card
+    ==========
+
+             Distance     Climb
+      1. Car park
+      |       0.33 km      70 m  1 GAP
+      2. Trig point / Cairn
+      |       0.67 km       0 m
+      3. Car park (again)
+    ---------------------------
+    Total     1.00 km      70 m  1 GAP
+
+    GAP: the recording breaks off. No distance or climb is counted across
+      the break, so the real leg may be longer and climb more.
 
     """
   with_tool(() => {

@@ -54,6 +54,35 @@ test "a timed card goes by the smoothed climb, and marks all that follows a gap"
   })
 }
 
+test "a leg that's all gap takes no time, but is marked" with scenarios {
+  input = gpx_file([
+    waypoints([("46", "7", "Ferry"), ("46.045", "7", "Pier")]),
+    track([[("46", "7", "400")], [("46.045", "7", "420")]]),
+  ])
+  stdout = """
+    Trail card
+    ==========
+
+             Distance     Climb      Time
+      1. Ferry
+         leave 09:00
+      |       0.00 km       0 m     >0h00  1 GAP
+      2. Pier
+         arrive 09:00 or later
+    -------------------------------------
+    Total     0.00 km       0 m     >0h00  1 GAP
+
+    GAP: the recording breaks off. No distance or climb is counted across
+      the break, so the real leg may be longer and climb more.
+    Times allow 4.0 km/h, plus an hour for each 600 m of climb.
+    >: the time leaves out a gap or unknown climb, so allow longer.
+
+    """
+  with_tool(() => {
+    expect run_command("- --start 09:00", input: input) == CommandResult { stdout }
+  })
+}
+
 test "a wrong start, pace, climb rate or rest is refused before the file is read" with scenarios {
   (arguments, message) = each(
     ("--start 24:00", "--start must be HH:MM, from 00:00 to 23:59"),
