@@ -40,7 +40,7 @@ pub fn render(planned: Itinerary, times: Timetable? = none) -> Text {
   }
 
   // The total is of all the legs, including those that have no row.
-  claim result.contains(figures("Total", itinerary.total(planned.legs), times?.total()))
+  claim result.contains(figures("Total", trail.total(planned.legs), times?.total()))
   claim if planned.legs.any(leg => leg.gaps > 0) { result.contains(gap_note) }
   claim if planned.legs.any(leg => leg.is_climb_incomplete) { result.contains(incomplete_note) }
   claim result.contains(not_counted(planned.track_before, "before the first stop"))
@@ -69,7 +69,7 @@ pub fn render(planned: Itinerary, times: Timetable? = none) -> Text {
     card.add(stop_lines(lines[index + 1], times, index + 1))
   }
 
-  total = itinerary.total(planned.legs)
+  total = trail.total(planned.legs)
   card.add("-".repeat(heading.size) + "\n")
   card.add(figures("Total", total, times?.total()))
 

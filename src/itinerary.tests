@@ -56,20 +56,12 @@ test "a rise past a stop with no elevation is in neither leg, and both say so" {
   document.points[1].elevation = none
   legs = plan(document, 50_000, 0, edit warnings).legs
   expect legs == List.filled(2, Measure { distance: step, is_climb_incomplete: true })
-  expect total(legs) == Measure { distance: 2 * step, is_climb_incomplete: true }
+  expect trail.total(legs) == Measure { distance: 2 * step, is_climb_incomplete: true }
 }
 
 test "waypoints alone make no card" {
   var warnings = List<Warning>()
   expect plan(walk([], [("Gate", 0), ("Top", 1)]), 50_000, 0, edit warnings) fails :no_track
-}
-
-test "the total keeps every leg's marks" {
-  legs = [
-    Measure { distance: 1, climb: 2, gaps: 1, is_climb_incomplete: true },
-    Measure { distance: 10, climb: 20, gaps: 2 },
-  ]
-  expect total(legs) == Measure { distance: 11, climb: 22, gaps: 3, is_climb_incomplete: true }
 }
 
 test has_row {

@@ -242,3 +242,20 @@ pub proof fn climb_is_never_invented(points: [Point], heights: [Elevation]) {
     climb_is_never_invented(points[..points.size - 1], heights[..heights.size - 1])
   }
 }
+
+pub fn total(legs: [Measure]) -> Measure {
+  claim result.distance == legs.sum(leg => leg.distance)
+  claim result.climb == legs.sum(leg => leg.climb)
+  claim result.gaps == legs.sum(leg => leg.gaps)
+  claim result.is_climb_incomplete == any leg in legs { leg.is_climb_incomplete }
+
+  // A leg's mark is never missing from the total, which decides whether the card explains it.
+  claim (result.gaps > 0) == any leg in legs { leg.gaps > 0 }
+
+  Measure {
+    distance: legs.sum(leg => leg.distance),
+    climb: legs.sum(leg => leg.climb),
+    gaps: legs.sum(leg => leg.gaps),
+    is_climb_incomplete: legs.any(leg => leg.is_climb_incomplete),
+  }
+}

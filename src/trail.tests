@@ -57,3 +57,11 @@ test "smoothing keeps the first and last known elevations of each stretch" {
   expect measure([point(0, 100), point(1, 104), point(5, 106, 1), point(6, 109, 1)], 10_000)
     == Measure { distance: 2 * step, climb: 7000, gaps: 1 }
 }
+
+test "the total keeps every leg's marks" {
+  legs = [
+    Measure { distance: 1, climb: 2, gaps: 1, is_climb_incomplete: true },
+    Measure { distance: 10, climb: 20, gaps: 2 },
+  ]
+  expect total(legs) == Measure { distance: 11, climb: 22, gaps: 3, is_climb_incomplete: true }
+}
