@@ -3,6 +3,7 @@ import ./geo { Millimeters }
 import ./gpx { Document, Warning, Waypoint }
 import ./stops { Stop }
 import ./trail { Measure, Point }
+import ./waypoint_warnings { are_warnings_for, warning_for }
 
 pub data Visit { stop: Stop, name: Text, is_repeat: Bool }
 
@@ -133,7 +134,7 @@ pub fn plan(
   if points.is_empty() { fail NoCard.no_track }
 
   matching = stops.match_waypoints(points, waypoints, tolerance)
-  warnings.append(matching.left_off.map(index => left_off(waypoints[index], points, tolerance)))
+  warnings.append(matching.left_off.map(index => warning_for(waypoints[index], points, tolerance)))
 
   [first, .., last] = matching.stops else fail NoCard.too_few_stops
   legs = legs_between(matching.stops, points, smoothing)
@@ -178,14 +179,6 @@ spec fn is_plan_for(
     and trail.describes(planned.track_before, points[..=start], smoothing)
     and trail.describes(planned.track_after, points[end..], smoothing)
     and planned.title == document.title
-}
-
-// There's one warning for each waypoint that's left off, and it points to that waypoint.
-pub spec fn are_warnings_for(warnings: [Warning], document: Document, tolerance: Int) -> Bool {
-  indexes = stops.left_off_indexes(document.points, document.waypoints, tolerance)
-  warnings.size == indexes.size and every i, index in indexes {
-    warnings[i].place_in_file == document.waypoints[index].place_in_file
-  }
 }
 
 // Whether there's anything to print about the track from some stop to the next.
@@ -285,20 +278,6 @@ fn label(route: [Stop], waypoints: [Waypoint]) -> List<Visit> {
   }
 
   visits
-}
-
-fn left_off(waypoint: Waypoint, points: [Point], tolerance: Millimeters) -> Warning {
-  reason = why_left_off(waypoint, points, tolerance)
-  Warning { place_in_file: waypoint.place_in_file, message: "{reason}, so it's left off the card" }
-}
-
-fn why_left_off(waypoint: Waypoint, points: [Point], tolerance: Millimeters) -> Text {
-  name = waypoint.name else return "a waypoint has no name"
-  away = stops.distance_to_track(points, waypoint.position) else panic("there are points")
-
-  // Rounding up keeps the figure above the tolerance.
-  how_far = "{away.ceil_div(1000).with_commas()} m from the nearest track point"
-  "waypoint \"{name}\" is {how_far} (the tolerance is {(tolerance / 1000).with_commas()} m)"
 }
 
 fn legs_between(route: [Stop], points: [Point], smoothing: Millimeters) -> List<Measure> {

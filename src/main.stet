@@ -7,6 +7,7 @@ import ./card
 import ./gpx
 import ./itinerary
 import ./timetable
+import ./waypoint_warnings { are_warnings_for }
 
 // No two places are much further apart than this.
 type ToleranceMeters = Int where 0 <= it <= 20_000_000
@@ -164,7 +165,7 @@ fn print_card(planned: itinerary.Itinerary, times: timetable.Timetable?) {
 spec fn are_all_warnings(warnings: [gpx.Warning], document: gpx.Document, tolerance: Int) -> Bool {
   document.warnings.is_prefix_of(warnings)
     and (document.points.is_empty()
-      or itinerary.are_warnings_for(warnings[document.warnings.size..], document, tolerance))
+      or are_warnings_for(warnings[document.warnings.size..], document, tolerance))
 }
 
 fn print_warnings(file_name: Str, warnings: [gpx.Warning]) {
