@@ -7,9 +7,11 @@ import ./stops { Stop }
 import ./trail { Measure, Point }
 import ./waypoint_warnings { are_warnings_for, warning_for }
 
+// A stop as the card names it. It's a repeat if its waypoint has had an earlier stop.
 pub data Visit { stop: Stop, name: Text, is_repeat: Bool }
 
-// `legs[i]` leads from `visits[i]` to `visits[i + 1]`.
+// `legs[i]` leads from `visits[i]` to `visits[i + 1]`. The card prints `rows()` and `lines()`,
+// which are fewer if some stops share a line.
 pub data Itinerary {
   title: Text?,
   visits: List<Visit>,
@@ -91,12 +93,12 @@ spec fn is_plan_for(
   tolerance: Int,
   smoothing: Int,
 ) -> Bool {
-  (points, route) = (document.points, planned.visits.map(visit => visit.stop))
-  (start, end) = (route[0].point, route[route.size - 1].point)
-  stops.is_route(route, points, document.waypoints, tolerance)
+  (points, stop_list) = (document.points, planned.visits.map(visit => visit.stop))
+  (start, end) = (stop_list[0].point, stop_list[stop_list.size - 1].point)
+  stops.is_stop_list(stop_list, points, document.waypoints, tolerance)
     and are_labeled(planned.visits, document.waypoints)
     and (every i, leg in planned.legs {
-      trail.describes(leg, points[route[i].point..=route[i + 1].point], smoothing)
+      trail.describes(leg, points[stop_list[i].point..=stop_list[i + 1].point], smoothing)
     })
     and trail.add_up_to(planned.legs, points[start..=end], smoothing)
     and planned.smoothing == smoothing
@@ -115,13 +117,13 @@ spec fn are_labeled(visits: [Visit], waypoints: [Waypoint]) -> Bool {
   }
 }
 
-fn label(route: [Stop], waypoints: [Waypoint]) -> List<Visit> {
-  claim result.map(visit => visit.stop) == route
+fn label(stop_list: [Stop], waypoints: [Waypoint]) -> List<Visit> {
+  claim result.map(visit => visit.stop) == stop_list
   claim are_labeled(result, waypoints)
 
   var visits = List<Visit>(), is_visited = List.filled(waypoints.size, false)
-  for done, stop in route {
-    invariant visits.size == done and every i in 0..done { visits[i].stop == route[i] }
+  for done, stop in stop_list {
+    invariant visits.size == done and every i in 0..done { visits[i].stop == stop_list[i] }
     invariant every index, is_seen in is_visited {
       is_seen == any i in 0..done { visits[i].stop.waypoint == index }
     }
@@ -134,24 +136,28 @@ fn label(route: [Stop], waypoints: [Waypoint]) -> List<Visit> {
   visits
 }
 
-fn legs_between(route: [Stop], points: [Point], smoothing: Millimeters) -> List<Measure> {
-  proved require route.size >= 2
-  proved require every j in 0..route.size {
-    every i in 0..j { route[i].point <= route[j].point }
+fn legs_between(stop_list: [Stop], points: [Point], smoothing: Millimeters) -> List<Measure> {
+  proved require stop_list.size >= 2
+  proved require every j in 0..stop_list.size {
+    every i in 0..j { stop_list[i].point <= stop_list[j].point }
   }
 
-  proved require every stop in route { stop.point < points.size }
-  claim result.size == route.size - 1
+  proved require every stop in stop_list { stop.point < points.size }
+  claim result.size == stop_list.size - 1
   claim every i, leg in result {
-    trail.describes(leg, points[route[i].point..=route[i + 1].point], smoothing)
+    trail.describes(leg, points[stop_list[i].point..=stop_list[i + 1].point], smoothing)
   }
 
-  claim trail.add_up_to(result, points[route[0].point..=route[route.size - 1].point], smoothing)
+  claim trail.add_up_to(
+    result,
+    points[stop_list[0].point..=stop_list[stop_list.size - 1].point],
+    smoothing,
+  )
 
   var legs = List<Measure>()
-  for i in 1..route.size {
-    proof trail.legs_add_up(points, route[0].point, route[i - 1].point, route[i].point)
-    legs.push(trail.measure(points[route[i - 1].point..=route[i].point], smoothing))
+  for i in 1..stop_list.size {
+    proof trail.legs_add_up(points, stop_list[0].point, stop_list[i - 1].point, stop_list[i].point)
+    legs.push(trail.measure(points[stop_list[i - 1].point..=stop_list[i].point], smoothing))
   }
 
   legs

@@ -109,42 +109,46 @@ spec fn is_worth_a_row(points: [Point], smoothing: Int) -> Bool {
 }
 
 proof fn a_row_makes_two_lines(
-  route: [Stop],
+  stop_list: [Stop],
   legs: [Measure],
   document: Document,
   tolerance: Int,
   smoothing: Int,
 ) {
-  require stops.is_route(route, document.points, document.waypoints, tolerance)
-  require route.size == legs.size + 1
+  require stops.is_stop_list(stop_list, document.points, document.waypoints, tolerance)
+  require stop_list.size == legs.size + 1
   require every i, leg in legs {
-    trail.describes(leg, document.points[route[i].point..=route[i + 1].point], smoothing)
+    trail.describes(leg, document.points[stop_list[i].point..=stop_list[i + 1].point], smoothing)
   }
 
   claim has_two_lines(document, tolerance, smoothing) == any leg in legs { not is_negligible(leg) }
 
   prove every i, leg in legs {
-    if not is_negligible(leg) { are_neighbors(route[i], route[i + 1], document, tolerance) }
+    if not is_negligible(leg) {
+      are_neighbors(stop_list[i], stop_list[i + 1], document, tolerance)
+    }
   }
 
   prove every a: Stop {
     every b: Stop {
       if are_neighbors(a, b, document, tolerance) {
-        any i in 0..legs.size { route[i].point == a.point and route[i + 1].point == b.point }
+        any i in 0..legs.size {
+          stop_list[i].point == a.point and stop_list[i + 1].point == b.point
+        }
       }
     }
   } by {
-    some_leg_leaves(route, a.point)
+    some_leg_leaves(stop_list, a.point)
   }
 }
 
 // If there are stops on both sides of a point, a leg leads from one side to the other.
-proof fn some_leg_leaves(route: [Stop], point: Int) {
-  require route.size > 0
+proof fn some_leg_leaves(stop_list: [Stop], point: Int) {
+  require stop_list.size > 0
 
-  claim if route[0].point <= point < route[route.size - 1].point {
-    any i in 0..route.size - 1 { route[i].point <= point < route[i + 1].point }
+  claim if stop_list[0].point <= point < stop_list[stop_list.size - 1].point {
+    any i in 0..stop_list.size - 1 { stop_list[i].point <= point < stop_list[i + 1].point }
   }
 
-  if route.size > 1 { some_leg_leaves(route[..route.size - 1], point) }
+  if stop_list.size > 1 { some_leg_leaves(stop_list[..stop_list.size - 1], point) }
 }

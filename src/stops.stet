@@ -3,7 +3,7 @@ import ./geo { Millimeters, Position }
 import ./gpx { Waypoint }
 import ./trail { Point }
 
-// One visit to a waypoint. Both fields are indexes.
+// One pass of a waypoint, at its nearest track point. Both fields are indexes.
 pub data Stop { point: Size, waypoint: Size }
 
 // Two points are in one pass of a place if the track between them is never more than twice the
@@ -60,7 +60,7 @@ pub proof fn no_pass_is_listed_twice(
 }
 
 // Returns the index of the nearest point in each pass that comes within `tolerance` of the place.
-fn visits(points: [Point], place: Position, tolerance: Millimeters) -> List<Size> {
+fn stop_points(points: [Point], place: Position, tolerance: Millimeters) -> List<Size> {
   claim every at in result { is_stop(points, place, tolerance, at) }
   claim every at in 0..points.size {
     if is_stop(points, place, tolerance, at) { result.has(at) }
@@ -181,7 +181,7 @@ pub spec fn belongs(stop: Stop, points: [Point], waypoints: [Waypoint], toleranc
 }
 
 // Whether the list has every stop of the walk, in order, and nothing else.
-pub spec fn is_route(
+pub spec fn is_stop_list(
   stops: [Stop],
   points: [Point],
   waypoints: [Waypoint],
@@ -209,7 +209,7 @@ pub data Matching {
 }
 
 pub fn match_waypoints(points: [Point], waypoints: [Waypoint], tolerance: Millimeters) -> Matching {
-  claim is_route(result.stops, points, waypoints, tolerance)
+  claim is_stop_list(result.stops, points, waypoints, tolerance)
   claim result.left_off == left_off_indexes(points, waypoints, tolerance)
   claim every index in 0..waypoints.size {
     result.left_off.has(index) or any stop in result.stops { stop.waypoint == index }
@@ -238,7 +238,7 @@ pub fn match_waypoints(points: [Point], waypoints: [Waypoint], tolerance: Millim
     found = if waypoint.name is none {
       List<Size>()
     } else {
-      visits(points, waypoint.position, tolerance)
+      stop_points(points, waypoint.position, tolerance)
     }
 
     if found.is_empty() { left_off.push(index) }

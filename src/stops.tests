@@ -15,28 +15,28 @@ fn waypoint_at(position: Position) -> Waypoint {
 
 fn named(meters: [Int]) -> List<Waypoint> { meters.map(each_one => waypoint_at(north(each_one))) }
 
-fn visits_to_origin(meters: [Int]) -> List<Size> { visits(track(meters), north(0), tolerance) }
+fn stops_at_origin(meters: [Int]) -> List<Size> { stop_points(track(meters), north(0), tolerance) }
 
 test "a pass stops at its nearest point, or the first of them if they tie" {
-  expect visits_to_origin([-200, -40, -10, 20, 200]) == [2]
-  expect visits_to_origin([-200, 10, 10, 200]) == [1]
+  expect stops_at_origin([-200, -40, -10, 20, 200]) == [2]
+  expect stops_at_origin([-200, 10, 10, 200]) == [1]
 }
 
 test "the tolerance includes its limit" {
-  expect visits_to_origin([50]) == [0]
-  expect visits_to_origin([51]) == []
-  expect visits_to_origin([]) == []
+  expect stops_at_origin([50]) == [0]
+  expect stops_at_origin([51]) == []
+  expect stops_at_origin([]) == []
 }
 
 test "a second visit needs the track to go more than twice the tolerance away" {
-  expect visits_to_origin([45, 55, 40, 100, 48]) == [2]
-  expect visits_to_origin([45, 55, 40, 101, 48]) == [2, 4]
+  expect stops_at_origin([45, 55, 40, 100, 48]) == [2]
+  expect stops_at_origin([45, 55, 40, 101, 48]) == [2, 4]
 }
 
 test "pausing the recording at a stop doesn't make two visits" {
   var points = track([-200, -10, 5, 200])
   for edit point in points[2..] { point.segment = 1 }
-  expect visits(points, north(0), tolerance) == [2]
+  expect stop_points(points, north(0), tolerance) == [2]
 }
 
 test "an out-and-back walk passes its stops in both directions" {
@@ -125,8 +125,8 @@ test "waypoints on the path are in the order that the walker meets them" (
 ) {
   along = offsets.map(offset => (Int(near) - 1) * 300 + offset)
   waypoints = along.map(meters => waypoint_at(walk.place(meters)))
-  route = match_waypoints(walk.points(), waypoints, tolerance).stops
-  expect route.map(stop => along[stop.waypoint]) == along.sorted()
+  stop_list = match_waypoints(walk.points(), waypoints, tolerance).stops
+  expect stop_list.map(stop => along[stop.waypoint]) == along.sorted()
 }
 
 // A walk that turns back, anywhere on the Earth, with steps from a centimeter to 10 km long.
@@ -170,8 +170,8 @@ type SpotOffset = Int where -35_000 <= it <= 35_000
 // Returns the indexes of the spots that make a stop at that point, in the card's order.
 fn Hairpin.order_at(self, points: [Point], point: Size, spots: [Spot]) -> List<Size> {
   waypoints = spots.map(spot => waypoint_at(@place(F64(spot.ahead), F64(spot.right))))
-  route = match_waypoints(points, waypoints, tolerance).stops
-  route.filter(stop => stop.point == point).map(stop => stop.waypoint)
+  stop_list = match_waypoints(points, waypoints, tolerance).stops
+  stop_list.filter(stop => stop.point == point).map(stop => stop.waypoint)
 }
 
 test "where a walk turns back, stops are in the order of the way in, or else of the file" (
