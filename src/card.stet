@@ -28,13 +28,13 @@ const longer_note = ">: the time leaves out a gap or unknown climb, so allow lon
 
 // The card is timed if there's a timetable.
 pub fn render(planned: Itinerary, times: Timetable? = none) -> Text {
-  require times is not some(timed) or timed.legs.size == planned.rows().size
+  require times is not some(timed) or timed.rows.size == planned.rows().size
 
   // Each row is on the card, between the lines that name its own two stops.
   claim every i, leg in planned.rows() {
     result.contains(
       stop_lines(planned.lines()[i], times, i)
-        + figures("  |", leg, times?.legs[i])
+        + figures("  |", leg, times?.rows[i])
         + stop_lines(planned.lines()[i + 1], times, i + 1)
     )
   }
@@ -60,12 +60,12 @@ pub fn render(planned: Itinerary, times: Timetable? = none) -> Text {
     invariant every i in 0..index {
       card.contains(
         stop_lines(lines[i], times, i)
-          + figures("  |", rows[i], times?.legs[i])
+          + figures("  |", rows[i], times?.rows[i])
           + stop_lines(lines[i + 1], times, i + 1)
       )
     }
 
-    card.add(figures("  |", leg, times?.legs[index]))
+    card.add(figures("  |", leg, times?.rows[index]))
     card.add(stop_lines(lines[index + 1], times, index + 1))
   }
 
@@ -232,7 +232,7 @@ fn smoothing_note(smoothing: Millimeters) -> Text {
 }
 
 spec fn has_marked_time(times: Timetable?) -> Bool {
-  times is some(timed) and any leg in timed.legs { leg.may_be_more }
+  times is some(timed) and any row in timed.rows { row.may_be_more }
 }
 
 fn time_notes(times: Timetable?) -> Text {

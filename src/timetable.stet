@@ -1,4 +1,5 @@
-// Works out how long each leg takes, and when the group is at each stop.
+// Works out how long each row of the card takes, and when the group is at each stop. Stops that
+// share a line count as one here.
 import decimal
 import ./geo
 import ./trail { Measure }
@@ -93,29 +94,30 @@ pub data Halt { arrival: Time, rest: Minutes }
 
 pub fn Halt.departure(self) -> Time { Time { ..@arrival, minutes: @arrival.minutes + @rest } }
 
-// `legs[i]` leads from `halts[i]` to `halts[i + 1]`.
-pub data Timetable { speed: Speed, legs: List<Time>, halts: List<Halt> }
-  where halts.size == legs.size + 1
+// It goes by what the card prints, so `rows` matches `Itinerary.rows()` and `halts` matches
+// `Itinerary.lines()`. A leg with no row has no time. `rows[i]` leads from `halts[i]` to the next.
+pub data Timetable { speed: Speed, rows: List<Time>, halts: List<Halt> }
+  where halts.size == rows.size + 1
 
-pub fn plan(legs: [Measure], start: TimeOfDay, speed: Speed, rests: [Rest] = []) -> Timetable {
-  claim fails == any rest in rests { not (1 < rest.stop <= legs.size) }
-  claim if succeeds { is_timetable_for(result, legs, start, speed, rests) }
+pub fn plan(rows: [Measure], start: TimeOfDay, speed: Speed, rests: [Rest] = []) -> Timetable {
+  claim fails == any rest in rests { not (1 < rest.stop <= rows.size) }
+  claim if succeeds { is_timetable_for(result, rows, start, speed, rests) }
 
-  rest_at = rest_at_each_stop(rests, legs.size + 1)
+  rest_at = rest_at_each_stop(rests, rows.size + 1)
   var times = List<Time>()
   var halts: List<Halt> = [Halt { arrival: Time { minutes: start.minutes }, rest: 0 }]
-  for index, leg in legs {
+  for index, row in rows {
     invariant times.size == index and halts.size == index + 1
-    invariant every i in 0..index { is_time_for(times[i], legs[i], speed) }
+    invariant every i in 0..index { is_time_for(times[i], rows[i], speed) }
     invariant every i, halt in halts {
       halt.rest == rest_at[i]
         and halt.arrival.minutes
           == start.minutes + times[..i].sum(time => time.minutes) + rested_before(rests, i + 1)
-        and halt.arrival.may_be_more == any j in 0..i { is_in_doubt(legs[j]) }
+        and halt.arrival.may_be_more == any j in 0..i { is_in_doubt(rows[j]) }
     }
 
     proof rests_add_up(rests, index + 1)
-    (departure, time) = (halts[index].departure(), leg_time(leg, speed))
+    (departure, time) = (halts[index].departure(), leg_time(row, speed))
     arrival = Time {
       minutes: departure.minutes + time.minutes,
       may_be_more: departure.may_be_more or time.may_be_more,
@@ -125,24 +127,24 @@ pub fn plan(legs: [Measure], start: TimeOfDay, speed: Speed, rests: [Rest] = [])
     halts.push(Halt { arrival, rest: rest_at[index + 1] })
   }
 
-  Timetable { speed, legs: times, halts }
+  Timetable { speed, rows: times, halts }
 }
 
 pub spec fn is_timetable_for(
   times: Timetable,
-  legs: [Measure],
+  rows: [Measure],
   start: TimeOfDay,
   speed: Speed,
   rests: [Rest],
 ) -> Bool {
   times.speed == speed
-    and times.legs.size == legs.size
-    and (every i, leg in legs { is_time_for(times.legs[i], leg, speed) })
+    and times.rows.size == rows.size
+    and (every i, row in rows { is_time_for(times.rows[i], row, speed) })
     and every i, halt in times.halts {
       halt.rest == rested_at(rests, i + 1)
         and halt.arrival.minutes
-          == start.minutes + times.legs[..i].sum(time => time.minutes) + rested_before(rests, i + 1)
-        and halt.arrival.may_be_more == any j in 0..i { is_in_doubt(legs[j]) }
+          == start.minutes + times.rows[..i].sum(time => time.minutes) + rested_before(rests, i + 1)
+        and halt.arrival.may_be_more == any j in 0..i { is_in_doubt(rows[j]) }
     }
 }
 
@@ -213,8 +215,8 @@ fn leg_time(leg: Measure, speed: Speed) -> Time {
 
 // The time on the move, without rests.
 pub fn Timetable.total(self) -> Time {
-  claim result.minutes == @legs.sum(leg => leg.minutes)
-  claim result.may_be_more == any leg in @legs { leg.may_be_more }
+  claim result.minutes == @rows.sum(row => row.minutes)
+  claim result.may_be_more == any row in @rows { row.may_be_more }
 
-  Time { minutes: @legs.sum(leg => leg.minutes), may_be_more: @legs.any(leg => leg.may_be_more) }
+  Time { minutes: @rows.sum(row => row.minutes), may_be_more: @rows.any(row => row.may_be_more) }
 }

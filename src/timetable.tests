@@ -30,7 +30,7 @@ test "a gap or an incomplete climb marks its leg, the total and every later arri
   plain = Measure { distance: 2_000_000 }
   doubtful = each(Measure { ..plain, gaps: 1 }, Measure { ..plain, is_climb_incomplete: true })
   times = plan([plain, doubtful, plain, plain], nine, usual_speed)
-  expect times.legs.map(time => time.may_be_more) == [false, true, false, false]
+  expect times.rows.map(time => time.may_be_more) == [false, true, false, false]
   expect times.halts.map(halt => (halt.arrival.minutes, halt.arrival.may_be_more))
     == [(540, false), (570, false), (600, true), (630, true), (660, true)]
   expect times.total() == Time { minutes: 120, may_be_more: true }
