@@ -169,10 +169,7 @@ fn figures(label: Str, leg: Measure, time: Time? = none) -> Text {
     " " + climb_text(leg) + time_cell(time).bytes + marks_text(leg) + "\n"
   )
 
-  meters = whole_meters(leg.climb)
-
-  // "0 m" would read as a flat walk.
-  climb = if leg.is_climb_incomplete and meters == 0 { "unknown" } else { "{meters} m" }
+  climb = if printed_climb(leg) is some(meters) { "{meters} m" } else { "unknown" }
 
   var marks = List<Text>()
   if leg.gaps > 0 { marks.push(leg.gaps.with_noun("GAP", "GAPS")) }
@@ -180,6 +177,13 @@ fn figures(label: Str, leg: Measure, time: Time? = none) -> Text {
 
   row = columns(label, kilometers(leg.distance), climb) + time_cell(time)
   if marks.is_empty() { "{row}\n" } else { "{row}  {marks.join(", ")}\n" }
+}
+
+// Returns whole meters, or none if the climb is unknown. That's an incomplete one that comes to
+// "0 m", which would read as a flat walk.
+fn printed_climb(measured: Measure) -> Int? {
+  meters = whole_meters(measured.climb)
+  if measured.is_climb_incomplete and meters == 0 { none } else { meters }
 }
 
 fn columns(label: Str, distance: Str, climb: Str) -> Text {
@@ -266,13 +270,9 @@ fn not_counted(track: Measure, place: Str) -> Text {
 }
 
 fn climb_line(track: Measure) -> Text {
-  meters = whole_meters(track.climb)
-  may_be_more = track.gaps > 0 or track.is_climb_incomplete
-  if meters > 0 {
-    return "  It climbs {if may_be_more { "at least " } else { "" }}{meters} m.\n"
-  }
-
-  if track.is_climb_incomplete { "  Its climb is unknown.\n" } else { "" }
+  meters = printed_climb(track) else return "  Its climb is unknown.\n"
+  if meters == 0 { return "" }
+  "  It climbs {if track.may_be_more() { "at least " } else { "" }}{meters} m.\n"
 }
 
 fn kilometers(distance: Millimeters) -> Text { "{decimal.text(hundredths_of_km(distance), 2)} km" }

@@ -11,10 +11,7 @@ spec fn is_negligible(leg: Measure) -> Bool {
 fn has_row(leg: Measure) -> Bool {
   claim result == not is_negligible(leg)
 
-  geo.hundredths_of_km(leg.distance) > 0
-    or geo.whole_meters(leg.climb) > 0
-    or leg.gaps > 0
-    or leg.is_climb_incomplete
+  geo.hundredths_of_km(leg.distance) > 0 or geo.whole_meters(leg.climb) > 0 or leg.may_be_more()
 }
 
 // The legs that the card prints. `rows()[i]` leads from `lines()[i]` to `lines()[i + 1]`.

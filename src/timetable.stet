@@ -207,10 +207,7 @@ fn leg_time(leg: Measure, speed: Speed) -> Time {
   // These count in parts of a minute, of which there are `pace * rate`, so their sum is exact.
   walking = 6 * geo.hundredths_of_km(leg.distance) * rate
   climbing = 60 * geo.whole_meters(leg.climb) * pace
-  Time {
-    minutes: (walking + climbing).ceil_div(pace * rate),
-    may_be_more: leg.gaps > 0 or leg.is_climb_incomplete,
-  }
+  Time { minutes: (walking + climbing).ceil_div(pace * rate), may_be_more: leg.may_be_more() }
 }
 
 // The time on the move, without rests.

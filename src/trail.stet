@@ -15,6 +15,9 @@ pub data Measure {
   is_climb_incomplete: Bool = false,
 }
 
+// Whether the real walk may be longer, or climb more, than what was measured.
+pub fn Measure.may_be_more(self) -> Bool { @gaps > 0 or @is_climb_incomplete }
+
 // Where elevations are missing, the climb is counted from the known one before them to the known
 // one after them in the same segment, which is the least that the walker can have climbed.
 //
