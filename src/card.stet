@@ -33,9 +33,9 @@ pub fn render(planned: Itinerary, times: Timetable? = none) -> Text {
   // Each row is on the card, between the lines that name its own two stops.
   claim every i, leg in planned.rows() {
     result.contains(
-      stop_lines(planned.lines()[i], times, i)
+      stop_entry(planned.lines()[i], times, i)
         + figures("  |", leg, times?.rows[i])
-        + stop_lines(planned.lines()[i + 1], times, i + 1)
+        + stop_entry(planned.lines()[i + 1], times, i + 1)
     )
   }
 
@@ -54,19 +54,19 @@ pub fn render(planned: Itinerary, times: Timetable? = none) -> Text {
   card.add(heading + "\n")
 
   (lines, rows) = (planned.lines(), planned.rows())
-  card.add(stop_lines(lines[0], times, 0))
+  card.add(stop_entry(lines[0], times, 0))
   for index, leg in rows {
-    invariant card.ends_with(stop_lines(lines[index], times, index))
+    invariant card.ends_with(stop_entry(lines[index], times, index))
     invariant every i in 0..index {
       card.contains(
-        stop_lines(lines[i], times, i)
+        stop_entry(lines[i], times, i)
           + figures("  |", rows[i], times?.rows[i])
-          + stop_lines(lines[i + 1], times, i + 1)
+          + stop_entry(lines[i + 1], times, i + 1)
       )
     }
 
     card.add(figures("  |", leg, times?.rows[index]))
-    card.add(stop_lines(lines[index + 1], times, index + 1))
+    card.add(stop_entry(lines[index + 1], times, index + 1))
   }
 
   total = trail.total(planned.legs)
@@ -77,16 +77,17 @@ pub fn render(planned: Itinerary, times: Timetable? = none) -> Text {
   if notes.is_empty() { card } else { "{card}\n{notes}" }
 }
 
-// The visits are those that share the line, and `index` counts lines.
-fn stop_lines(visits: [Visit], times: Timetable?, index: Size) -> Text {
-  claim result.starts_with(stop_line(visits, index))
+// A line of names, and its clock times if the card is timed. The visits are those that share the
+// line, and `index` is its place in `Itinerary.lines()`.
+fn stop_entry(visits: [Visit], times: Timetable?, index: Size) -> Text {
+  claim result.starts_with(names_line(visits, index))
   claim if times is some(timed) { result.ends_with(clock_line(timed, index)) }
 
-  stop_line(visits, index) + if times is some(timed) { clock_line(timed, index) } else { "" }
+  names_line(visits, index) + if times is some(timed) { clock_line(timed, index) } else { "" }
 }
 
 // The names have a line to themselves, so that a long one can't push the figures off the page.
-fn stop_line(visits: [Visit], index: Size) -> Text {
+fn names_line(visits: [Visit], index: Size) -> Text {
   claim every visit in visits { result.contains(printf.replace_control_chars(visit.name)) }
   claim result.bytes.ends_with(". " + visits.map(visit => stop_name(visit)).join(" / ") + "\n")
 
@@ -220,6 +221,8 @@ fn footnotes(planned: Itinerary, total: Measure, times: Timetable?) -> Text {
   var notes = ""
   if total.gaps > 0 { notes.add(gap_note) }
   if total.is_climb_incomplete { notes.add(incomplete_note) }
+
+  // Without this step, the prover needs a long search to find the note in the middle of the result.
   prove if total.is_climb_incomplete { notes.contains(incomplete_note) }
   notes
     + not_counted(planned.track_before, "before the first stop")
