@@ -2,7 +2,7 @@
 // routes and bounds.
 import scan
 import unicode
-import ./geo { Position }
+import ./geo { Latitude, Longitude, Position }
 import ./gpx_numbers { BadNumber }
 import ./trail { Elevation, Point }
 import ./xml { Element }
@@ -106,7 +106,7 @@ fn Parser.check_root(self, root: Element) {
   @check_attributes(root, ["version", "creator"])
 }
 
-// Returns the file's name.
+// Returns the title, which is the metadata's <name>.
 fn Parser.read_metadata(edit self, metadata: Element) -> Text? {
   proved require @reader.depth() > 0
   claim if succeeds { @reader.depth() == old @reader.depth() - 1 }
@@ -130,14 +130,10 @@ fn Parser.check_bounds(edit self, bounds: Element) {
   proved require @reader.depth() > 0
   claim if succeeds { @reader.depth() == old @reader.depth() - 1 }
 
-  south = @required_attribute(bounds, "minlat")
-  west = @required_attribute(bounds, "minlon")
-  north = @required_attribute(bounds, "maxlat")
-  east = @required_attribute(bounds, "maxlon")
-  _ = @read_degrees(south, "latitude", gpx_numbers.latitude)
-  _ = @read_degrees(west, "longitude", gpx_numbers.bounds_longitude)
-  _ = @read_degrees(north, "latitude", gpx_numbers.latitude)
-  _ = @read_degrees(east, "longitude", gpx_numbers.bounds_longitude)
+  south_west = @find_coordinates(bounds, "minlat", "minlon")
+  north_east = @find_coordinates(bounds, "maxlat", "maxlon")
+  _ = @read_coordinates(south_west, gpx_numbers.bounds_longitude)
+  _ = @read_coordinates(north_east, gpx_numbers.bounds_longitude)
   @reader.skip_element()
 }
 
@@ -162,10 +158,7 @@ fn Parser.check_route(edit self, route: Element) {
       :text(_, _) => {}
       :start(child) => {
         if child.local_name == "rtept" and child.namespace == route.namespace {
-          lat = @required_attribute(child, "lat")
-          lon = @required_attribute(child, "lon")
-          _ = @read_degrees(lat, "latitude", gpx_numbers.latitude)
-          _ = @read_degrees(lon, "longitude", gpx_numbers.longitude)
+          _ = @read_coordinates(@find_coordinates(child, "lat", "lon"), gpx_numbers.longitude)
         }
 
         @reader.skip_element()
@@ -230,11 +223,9 @@ fn Parser.read_point(edit self, point: Element, kind: Parent) -> (Position, Elev
   proved require @reader.depth() > 0
   claim if succeeds { @reader.depth() == old @reader.depth() - 1 }
 
-  lat = @required_attribute(point, "lat")
-  lon = @required_attribute(point, "lon")
+  coordinates = @find_coordinates(point, "lat", "lon")
   @check_attributes(point, ["lat", "lon"])
-  latitude = @read_degrees(lat, "latitude", gpx_numbers.latitude)
-  longitude = @read_degrees(lon, "longitude", gpx_numbers.longitude)
+  (latitude, longitude) = @read_coordinates(coordinates, gpx_numbers.longitude)
 
   var elevation: Elevation? = none, name: Text? = none
   var children = Children { parent: kind }
@@ -247,6 +238,29 @@ fn Parser.read_point(edit self, point: Element, kind: Parent) -> (Position, Elev
   }
 
   (Position(latitude, longitude), elevation, name)
+}
+
+// Finding a tag's coordinates is a separate step from reading them, because an absent or unknown
+// attribute is reported before any bad value.
+type Coordinates { latitude: read Attribute, longitude: read Attribute }
+
+fn Parser.find_coordinates(self, element: Element, lat_name: Str, lon_name: Str) -> Coordinates {
+  from element
+
+  latitude = @required_attribute(element, lat_name)
+  longitude = @required_attribute(element, lon_name)
+  Coordinates { latitude, longitude }
+}
+
+// The caller says how to read the longitude, since only the bounds may have one of 180.
+fn Parser.read_coordinates(
+  self,
+  coordinates: Coordinates,
+  read_longitude: fn(Str) -> Longitude fails BadNumber,
+) -> (Latitude, Longitude) {
+  latitude = @read_degrees(coordinates.latitude, "latitude", gpx_numbers.latitude)
+  longitude = @read_degrees(coordinates.longitude, "longitude", read_longitude)
+  (latitude, longitude)
 }
 
 // `noun` is what an error calls the coordinate.
@@ -391,8 +405,11 @@ fn Parser.warn_once(edit self, at: Size, message: Str) {
   @document.warnings.push(Warning { place_in_file: @locate(at), message })
 }
 
-// Counts on from the last offset that was located, so that a long file is only counted once.
+// Counts on from the last offset that was located, so that a long file is only counted once. That
+// means that places have to be located in the file's order.
 fn Parser.locate(edit self, at: Size) -> scan.Position {
+  require at >= @located.0
+
   (last_at, last) = @located
   step = scan.position(@text[last_at..], at - last_at)
   column = if step.line == 1 { last.column + step.column - 1 } else { step.column }
