@@ -121,6 +121,10 @@ fn Walk.marked_file(self) -> Text {
   file + "</trk></gpx>"
 }
 
+fn Walk.point_count(self) -> Int { @segments.sum(segment => segment.fixes.size) }
+
+fn Walk.tolerance_meters(self) -> Int { @tolerance else 50 }
+
 // How far each point of the track is from the waypoint.
 fn Walk.distances_from(self, waypoint: Int) -> List<Int> {
   place = @waypoints[waypoint].mark
@@ -136,6 +140,22 @@ fn is_stop(away: [Int], at: Int, tolerance: Int) -> Bool {
   away[at] <= tolerance
     and away[first..at].all(other => other > away[at])
     and away[at..=last].all(other => other >= away[at])
+}
+
+// Both fields are indexes.
+type Stop { point: Int, waypoint: Int }
+
+fn Walk.stops(self) -> List<Stop> {
+  var stops = List<Stop>()
+  for waypoint in 0..@waypoints.size {
+    if @name(waypoint) is none { continue }
+    away = @distances_from(waypoint)
+    for point in 0..away.size {
+      if is_stop(away, point, @tolerance_meters() * 1000) { stops.push(Stop { point, waypoint }) }
+    }
+  }
+
+  stops.sorted_by(stop => (stop.point, @progress(stop.point, stop.waypoint), stop.waypoint))
 }
 
 // How far the waypoint lies along the step into the point, plus how far along the next one that
@@ -186,11 +206,16 @@ fn Region.beyond(self, place: Mark, from: Mark, here: Mark) -> Int {
     else panic("it's finite")
 }
 
-type Figures { millimeters: Int = 0, decimeters: Int = 0, gaps: Int = -1, is_short: Bool = false }
+type Figures {
+  millimeters: Int = 0,
+  decimeters: Int = 0,
+  gaps: Int = 0,
+  is_climb_incomplete: Bool = false,
+}
 
-// The figures for the points `from..=to`, counted through the whole file.
-fn Walk.figures(self, from: Int, to: Int) -> Figures {
-  var sum = Figures {}, at = 0
+// The points `from..=to`, counted through the whole file, in a piece for each segment that has any.
+fn Walk.pieces(self, from: Int, to: Int) -> List<List<Fix>> {
+  var pieces = List<List<Fix>>(), at = 0
   for segment in @segments {
     var piece = List<Fix>()
     for fix in segment.fixes {
@@ -198,8 +223,17 @@ fn Walk.figures(self, from: Int, to: Int) -> Figures {
       at += 1
     }
 
-    if piece.is_empty() { continue }
-    sum.gaps += 1
+    if not piece.is_empty() { pieces.push(piece) }
+  }
+
+  pieces
+}
+
+// There's a gap between each piece and the next.
+fn Walk.figures(self, from: Int, to: Int) -> Figures {
+  pieces = @pieces(from, to)
+  var sum = Figures { gaps: pieces.size - 1 }
+  for piece in pieces {
     known = piece.filter_map(fix => fix.elevation)
     for i in 1..piece.size {
       sum.millimeters += @region.millimeters(piece[i - 1].mark, piece[i].mark)
@@ -214,7 +248,7 @@ fn Walk.figures(self, from: Int, to: Int) -> Figures {
     }
 
     for i in 1..kept.size { sum.decimeters += max(kept[i] - kept[i - 1], 0) }
-    if piece.size > 1 and known.size < piece.size { sum.is_short = true }
+    if piece.size > 1 and known.size < piece.size { sum.is_climb_incomplete = true }
   }
 
   sum
@@ -222,7 +256,7 @@ fn Walk.figures(self, from: Int, to: Int) -> Figures {
 
 fn Figures.kilometers(self) -> Text { "{with_places((@millimeters + 5000) / 10_000, 2)} km" }
 
-fn Figures.is_doubtful(self) -> Bool { @gaps > 0 or @is_short }
+fn Figures.is_doubtful(self) -> Bool { @gaps > 0 or @is_climb_incomplete }
 
 // The fewest minutes that leave enough for the distance once the climb has had its share.
 fn Timing.minutes_for(self, leg: Figures) -> Int {
@@ -265,7 +299,12 @@ fn Walk.time(self, legs: [Figures]) -> Text {
 
 fn Figures.climb(self) -> Text {
   meters = (@decimeters + 5) / 10
-  if @is_short and meters == 0 { "unknown" } else { "{meters} m" }
+  if @is_climb_incomplete and meters == 0 { "unknown" } else { "{meters} m" }
+}
+
+fn Figures.not_counted(self, place: Str) -> Text {
+  if @millimeters < 5000 { return "" }
+  "Not counted: {@kilometers()} of track {place}.\n{@climb_line()}"
 }
 
 // The second line of a "Not counted" note.
@@ -282,7 +321,7 @@ fn Figures.row(self, label: Str, time: Str) -> Text {
   var row = label + @kilometers().pad_start(12) + @climb().pad_start(10) + time
   if @gaps == 1 { row += "  1 GAP" }
   if @gaps > 1 { row += "  {@gaps} GAPS" }
-  if @is_short {
+  if @is_climb_incomplete {
     row += if @gaps > 0 { ", CLIMB INCOMPLETE" } else { "  CLIMB INCOMPLETE" }
   }
 
@@ -292,57 +331,67 @@ fn Figures.row(self, label: Str, time: Str) -> Text {
 // A row is left out if this is all that it would say.
 fn Figures.is_left_out(self) -> Bool { @row("", "") == "     0.00 km       0 m\n" }
 
-// Each stop is a point and a waypoint.
-fn Walk.card(self, route: [(Int, Int)], point_count: Int) -> Text {
+// A numbered line of the card, and the row below it, which the last line doesn't have.
+type Line { names: List<Text>, onward: Figures? }
+
+fn Walk.lines(self, stops: [Stop]) -> List<Line> {
+  var lines = List<Line>(), names = List<Text>()
+  for i, stop in stops {
+    is_repeat = stops[..i].any(earlier => earlier.waypoint == stop.waypoint)
+    name = @name(stop.waypoint) else panic("it's a stop")
+    names.push(if is_repeat { "{name} (again)" } else { name })
+    onward = stops.get(i + 1).map(next => @figures(stop.point, next.point))
+    if onward is some(leg) and leg.is_left_out() { continue }
+    lines.push(Line { names, onward })
+    names = []
+  }
+
+  lines
+}
+
+// Only the climb is added up from the legs, since a rise isn't counted over a stop that has no
+// elevation.
+fn Walk.total(self, stops: [Stop]) -> Figures {
+  var decimeters = 0
+  for i in 1..stops.size {
+    decimeters += @figures(stops[i - 1].point, stops[i].point).decimeters
+  }
+
+  Figures { ..@figures(stops[0].point, stops[stops.size - 1].point), decimeters }
+}
+
+// The card as far as its total.
+fn Walk.card(self, lines: [Line], total: Figures) -> Text {
   var card = "Trail card\n==========\n\n         Distance     Climb", legs = List<Figures>()
   card += if @timing is none { "\n" } else { "      Time\n" }
-  var names = "", decimeters = 0
-  for i, (at, waypoint) in route {
-    again = if route[..i].any(earlier => earlier.1 == waypoint) { " (again)" } else { "" }
-    names += "{@name(waypoint) else panic("it's a stop")}{again}"
-    onward = route.get(i + 1).map(next => @figures(at, next.0))
-    decimeters += onward?.decimeters else 0
-    if onward is some(leg) and leg.is_left_out() {
-      names += " / "
-      continue
-    }
-
-    card += "{"{legs.size + 1}".pad_start(3)}. {names}\n"
-    names = ""
+  for i, line in lines {
+    card += "{"{i + 1}".pad_start(3)}. {line.names.join(" / ")}\n"
     if @timing is some(timing) { card += timing.clock_line(legs) }
-    if onward is some(leg) {
+    if line.onward is some(leg) {
       card += leg.row("  |  ", @time([leg]))
       legs.push(leg)
     }
   }
 
-  // Only the climb is added up from the legs, since a rise isn't counted over a stop that has no
-  // elevation.
-  (first, last) = (route[0].0, route[route.size - 1].0)
-  total = Figures { ..@figures(first, last), decimeters }
-  card += "-".repeat(if @timing is none { 27 } else { 37 }) + "\n" + total.row("Total", @time(legs))
+  card + "-".repeat(if @timing is none { 27 } else { 37 }) + "\n" + total.row("Total", @time(legs))
+}
 
+fn Walk.notes(self, stops: [Stop]) -> Text {
+  total = @total(stops)
   var notes = ""
   if total.gaps > 0 {
     notes += "GAP: the recording breaks off. No distance or climb is counted across\n"
     notes += "  the break, so the real leg may be longer and climb more.\n"
   }
 
-  if total.is_short {
+  if total.is_climb_incomplete {
     notes += "CLIMB INCOMPLETE: some elevations are missing. The figure comes from\n"
     notes += "  the known ones alone, so the real climb may be more.\n"
   }
 
-  (before, after) = (@figures(0, first), @figures(last, point_count - 1))
-  if before.millimeters >= 5000 {
-    notes += "Not counted: {before.kilometers()} of track before the first stop.\n"
-    notes += before.climb_line()
-  }
-
-  if after.millimeters >= 5000 {
-    notes += "Not counted: {after.kilometers()} of track after the last stop.\n"
-    notes += after.climb_line()
-  }
+  (first, last) = (stops[0].point, stops[stops.size - 1].point)
+  notes += @figures(0, first).not_counted("before the first stop")
+  notes += @figures(last, @point_count() - 1).not_counted("after the last stop")
 
   if @smooth is some(meters) and meters > 0 {
     notes += "Climb is smoothed: changes of less than {meters} m may be left out.\n"
@@ -356,7 +405,7 @@ fn Walk.card(self, route: [(Int, Int)], point_count: Int) -> Text {
     }
   }
 
-  if notes == "" { card } else { card + "\n" + notes }
+  notes
 }
 
 type Warning { line: Int, column: Int, message: Text }
@@ -369,11 +418,42 @@ fn Walk.no_data_warnings(self) -> List<Warning> {
   [Warning { line: lines.size, column: lines[lines.size - 1].size + 1, message }]
 }
 
-fn printed(warnings: [Warning]) -> Text {
+// Returns none if the waypoint is on the card, or there's no track to compare it with.
+fn Walk.why_left_off(self, waypoint: Int) -> Text? {
+  least = try @distances_from(waypoint).min()
+  name = @name(waypoint) else return "a waypoint has no name"
+  if least <= @tolerance_meters() * 1000 { return none }
+  "waypoint \"{name}\" is {(least + 999) / 1000} m from the nearest track point "
+    + "(the tolerance is {@tolerance_meters()} m)"
+}
+
+fn Walk.printed_warnings(self) -> Text {
+  var warnings = @no_data_warnings()
+  for waypoint in 0..@waypoints.size {
+    why = @why_left_off(waypoint) else continue
+    warnings.push(Warning {
+      line: waypoint + 2,
+      column: 1,
+      message: "{why}, so it's left off the card",
+    })
+  }
+
   warnings
     .sorted_by(w => (w.line, w.column))
     .map(w => "<stdin>:{w.line}:{w.column}: warning: {w.message}\n")
     .join("")
+}
+
+// Returns the error for the first rest that can't be used, if there is one.
+fn rest_error(rests: [Pause], line_count: Int) -> Text? {
+  rest = try rests.first_where(each_one => not (1 < each_one.stop < line_count))
+  why = match rest.stop {
+    1 => "is the first"
+    stop if stop == line_count => "is the last"
+    else => "isn't on the card"
+  }
+
+  "trailcard: --rest {rest.stop}={rest.minutes} can't be used, because stop {rest.stop} {why}\n"
 }
 
 fn Walk.expected(self) -> CommandResult {
@@ -383,60 +463,26 @@ fn Walk.expected(self) -> CommandResult {
     return CommandResult { exit_code: 2, stderr }
   }
 
-  var warnings = @no_data_warnings()
-  no_card = "<stdin>: the file is valid, but there's no card, because"
-  point_count = @segments.sum(segment => segment.fixes.size)
-  if point_count == 0 {
-    stderr = printed(warnings) + "{no_card} it has no track points\n"
+  (warnings, stops) = (@printed_warnings(), @stops())
+  lines = @lines(stops)
+  if lines.size < 2 {
+    why = if @point_count() == 0 {
+      "it has no track points"
+    } else {
+      "its track makes fewer than two stops at named waypoints"
+    }
+
+    stderr = "{warnings}<stdin>: the file is valid, but there's no card, because {why}\n"
     return CommandResult { exit_code: 3, stderr }
   }
 
-  tolerance = @tolerance else 50
-  var route = List<(Int, Int)>()
-  for waypoint in 0..@waypoints.size {
-    line = waypoint + 2
-    name = @name(waypoint) else {
-      message = "a waypoint has no name, so it's left off the card"
-      warnings.push(Warning { line, column: 1, message })
-      continue
-    }
-
-    away = @distances_from(waypoint)
-    for at in 0..point_count {
-      if is_stop(away, at, tolerance * 1000) { route.push((at, waypoint)) }
-    }
-
-    if away.min() is some(least) and least > tolerance * 1000 {
-      message = "waypoint \"{name}\" is {(least + 999) / 1000} m from the nearest track point "
-        + "(the tolerance is {tolerance} m), so it's left off the card"
-      warnings.push(Warning { line, column: 1, message })
-    }
+  if rest_error(rests, lines.size) is some(error) {
+    return CommandResult { exit_code: 2, stderr: warnings + error }
   }
 
-  route.sort_by(((at, waypoint)) => (at, @progress(at, waypoint), waypoint))
-  var line_count = route.size
-  for i in 1..route.size {
-    if @figures(route[i - 1].0, route[i].0).is_left_out() { line_count -= 1 }
-  }
-
-  var stderr = printed(warnings)
-  if line_count < 2 {
-    stderr += "{no_card} its track makes fewer than two stops at named waypoints\n"
-    return CommandResult { exit_code: 3, stderr }
-  }
-
-  if rests.first_where(rest => not (1 < rest.stop < line_count)) is some(rest) {
-    why = match rest.stop {
-      1 => "is the first"
-      stop if stop == line_count => "is the last"
-      else => "isn't on the card"
-    }
-
-    stderr += "trailcard: --rest {rest.stop}={rest.minutes} can't be used, "
-    return CommandResult { exit_code: 2, stderr: "{stderr}because stop {rest.stop} {why}\n" }
-  }
-
-  CommandResult { stdout: @card(route, point_count), stderr }
+  notes = @notes(stops)
+  stdout = @card(lines, @total(stops)) + if notes == "" { "" } else { "\n{notes}" }
+  CommandResult { stdout, stderr: warnings }
 }
 
 fn Walk.arguments(self) -> Text {
