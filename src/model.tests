@@ -497,6 +497,16 @@ fn Walk.arguments(self) -> Text {
   arguments
 }
 
+fn fix_at(mark: Mark, elevation: Decimeters?) -> Fix { Fix { mark, elevation, no_data: none } }
+
+fn one_track(runs: [List<Fix>]) -> List<Segment> {
+  runs.map(fixes => Segment { fixes, starts_track: false })
+}
+
+fn signs_at(marks: [Mark]) -> List<Sign> {
+  marks.map(mark => Sign { mark, label: :unique_name, no_data: none })
+}
+
 fn expect_as_modeled(walk: Walk) {
   scenarios.run(main.main, autostart: false, () => {
     expect run_command(walk.arguments(), input: walk.marked_file().replace("^", ""))
@@ -517,14 +527,13 @@ test "a timed card matches the model" (
   at_3: RestMinutes?,
 ) with scenarios {
   marks = [0, 3, 6, 9].map(row => Mark { row, column: 0 })
-  fixes = marks.map(mark => Fix { mark, elevation: mark.row * 5, no_data: none })
+  fixes = marks.map(mark => fix_at(mark, mark.row * 5))
   var rests: List<Pause> = [Pause { stop: 2, minutes: at_2 }]
   if at_3 is some(minutes) { rests.insert(0, Pause { stop: 3, minutes }) }
   expect_as_modeled(Walk {
     ..walk,
-    segments: [Segment { fixes, starts_track: false }] + walk.segments,
-    waypoints: marks.map(mark => Sign { mark, label: :unique_name, no_data: none })
-      + walk.waypoints,
+    segments: one_track([fixes]) + walk.segments,
+    waypoints: signs_at(marks) + walk.waypoints,
     timing: Timing { ..timing, rests },
   })
 }
@@ -540,13 +549,12 @@ test "the track before the first stop and after the last matches the model" (
   (gate, tarn) = (Mark { row: 4, column: 0 }, Mark { row: 5, column: 0 })
   var runs = in_column(before, -1), later = in_column(after, 1)
   var middle = runs.pop() else []
-  middle.push(Fix { mark: gate, elevation: at_stops.0, no_data: none })
-  middle.push(Fix { mark: tarn, elevation: at_stops.1, no_data: none })
+  middle.push(fix_at(gate, at_stops.0))
+  middle.push(fix_at(tarn, at_stops.1))
   middle.append(later.pop() else [])
   runs.push(middle)
 
-  segments = (runs + later).map(fixes => Segment { fixes, starts_track: false })
-  waypoints = [gate, tarn].map(mark => Sign { mark, label: :unique_name, no_data: none })
+  (segments, waypoints) = (one_track(runs + later), signs_at([gate, tarn]))
   expect_as_modeled(Walk { region: :alps, segments, waypoints, tolerance: 0, smooth, timing: none })
 }
 
@@ -562,13 +570,10 @@ test "an out-and-back walk matches the model" (
   marks: List<Mark>,
 ) with scenarios {
   (start, end) = (Mark { row: 0, column: columns.0 }, Mark { row: 0, column: columns.1 })
-  fixes = [start, turn, end].map(mark => Fix { mark, elevation: 0, no_data: none })
-  segments: List<Segment> = [Segment { fixes, starts_track: false }]
-  waypoints = (marks + [start, turn]).map(mark => Sign { mark, label: :unique_name, no_data: none })
   expect_as_modeled(Walk {
     region,
-    segments,
-    waypoints,
+    segments: one_track([[start, turn, end].map(mark => fix_at(mark, 0))]),
+    waypoints: signs_at(marks + [start, turn]),
     tolerance: 150,
     smooth: none,
     timing: none,
@@ -578,6 +583,8 @@ test "an out-and-back walk matches the model" (
 type Bump = Int where 0 <= it <= 7
 type Shuffle { column: Column, elevation: Bump? }
 
+fn Shuffle.fix(self) -> Fix { fix_at(Mark { row: 0, column: @column }, @elevation) }
+
 // Few of them have legs that are only just too small for a row, or only just large enough. Here the
 // walker shuffles among three waypoints that are a step apart, and stops at each.
 test "stops that are a few meters apart match the model" (
@@ -585,17 +592,8 @@ test "stops that are a few meters apart match the model" (
   smooth: SmoothingMeters?,
   timing: Timing?,
 ) with scenarios {
-  segments = shuffles.map(steps => Segment {
-    fixes: steps.map(step => Fix {
-      mark: Mark { row: 0, column: step.column },
-      elevation: step.elevation,
-      no_data: none,
-    }),
-    starts_track: false,
-  })
-
-  marks = [-1, 0, 1].map(column => Mark { row: 0, column })
-  waypoints = marks.map(mark => Sign { mark, label: :unique_name, no_data: none })
+  segments = one_track(shuffles.map(steps => steps.map(step => step.fix())))
+  waypoints = signs_at([-1, 0, 1].map(column => Mark { row: 0, column }))
   expect_as_modeled(Walk { region: :summit, segments, waypoints, tolerance: 0, smooth, timing })
 }
 
